@@ -1,0 +1,23 @@
+# Notes
+
+## Open questions
+- **Do the spec's three rules bind the old module too?** They're taken to bind the new prices. The
+  old module is what's being replaced, so its prices are shown as it gave them, and the days on which
+  it broke a rule are counted.
+- **May a seller change a price during a promotion?** The spec freezes only rate movements, so yes.
+  The seller's new price is converted at that day's rate, so a small cut can be outweighed by the
+  drift that had been held back.
+- **How recent must a former price be?** The spec asks only that it was really offered. It's the
+  last price that the shelf had outside a promotion, however briefly. Some countries ask for more,
+  such as the lowest price of the last 30 days.
+
+## Rules that must always hold
+1. Every price is a whole, positive number of the currency's smallest unit, with an ending that its
+   country allows.
+2. During a promotion, exchange rates alone never change my price.
+3. A "was" price is one that I could really have paid for that item in my country, and it's higher
+   than today's.
+4. Prices hold still: a rate changes one only when the drift is large enough, has lasted long
+   enough, and the price has rested since its last change.
+5. Prices don't get stuck: a drift that has earned a change gets it.
+6. The report leaves out no day on which the two prices differ, and no change that led to it.
