@@ -18,6 +18,9 @@ pub type Rate = Int where 1 <= it <= 1_000_000_000
 
 pub type PercentOff = Int where 1 <= it <= 99
 
+// What a shopper sees: today's price, and perhaps a former price beside it.
+pub data Tag { price: Price, former: Price? = none }
+
 pub table Currency | code: Str | places: Int {
   brl              | "BRL"     | 2
   chf              | "CHF"     | 2
