@@ -1,0 +1,53 @@
+const euros = Endings { step: 100, remainders: [49, 99] }
+const eager = Policy { threshold: 3, confirm_days: 1, rest_days: 1 }
+
+fn quote(converted: Amount, cents: Cents = 1000) -> Quote {
+  Quote { terms: Terms { cents }, converted }
+}
+
+fn Policy.follow(self, amounts: [Amount]) -> List<Shelf> {
+  @shelves(euros, amounts.map(amount => quote(amount)))
+}
+
+fn prices(shelves: [Shelf]) -> List<Int> { shelves.map(shelf => Int(shelf.tag.price)) }
+
+test "no days have no prices" { expect eager.follow([]).is_empty() }
+
+test "a drift earns a change at the threshold, and not below it" {
+  expect prices(eager.follow([10_000, 10_299, 9701])) == [9999, 9999, 9999]
+  expect prices(eager.follow([10_000, 10_300])) == [9999, 10_299]
+  expect prices(eager.follow([10_000, 9700])) == [9999, 9699]
+}
+
+test "small moves add up" {
+  expect prices(eager.follow([10_000, 10_100, 10_200, 10_300, 10_400]))
+    == [9999, 9999, 9999, 10_299, 10_299]
+}
+
+test "a drift has to last, on one side" {
+  policy = Policy { ..eager, confirm_days: 3 }
+  shelves = policy.follow([10_000, 11_000, 11_000, 10_000, 9000, 11_000, 11_000, 11_000])
+  expect prices(shelves) == [9999, 9999, 9999, 9999, 9999, 9999, 9999, 10_999]
+  expect shelves[6].reason == :unconfirmed
+}
+
+test "a price rests after its launch and after each change" {
+  shelves = Policy { ..eager, rest_days: 2 }.follow([10_000, 11_000, 11_000, 12_000, 12_000])
+  expect prices(shelves) == [9999, 9999, 10_999, 10_999, 11_999]
+  expect shelves[3].reason == :resting
+}
+
+test "a cheap item doesn't flip between two endings" {
+  expect prices(eager.follow([574, 575, 574, 575])) == [549, 549, 549, 549]
+}
+
+test "a drift that rounds to the same price goes on adding up" {
+  shelves = eager.follow([550, 574, 575])
+  expect shelves[1].reason == :same_ending
+  expect prices(shelves) == [549, 549, 599]
+}
+
+test "a seller's new price doesn't wait" {
+  shelves = Policy {}.shelves(euros, [quote(10_000), quote(10_100, cents: 1010)])
+  expect prices(shelves) == [9999, 10_099]
+}
