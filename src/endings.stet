@@ -3,6 +3,9 @@ import ./money { Amount, Price }
 
 pub type Step = Int where 1 <= it <= 1_000_000
 
+// A discount can take a price down to zero before it's rounded.
+pub type Limit = Int where 0 <= it <= 2 * money.max_amount
+
 // A price is allowed if dividing it by `step` leaves one of the `remainders`. So prices that end
 // in .49 or .99 have a step of 100 cents, and the remainders 49 and 99.
 pub data Endings { step: Step, remainders: List<Int> }
@@ -23,7 +26,7 @@ pub fn Endings.nearest(self, amount: Amount) -> Price {
 }
 
 // Returns the highest allowed price that isn't above `limit`, or the lowest of all if they all are.
-pub fn Endings.round_down(self, limit: Price) -> Price {
+pub fn Endings.round_down(self, limit: Limit) -> Price {
   claim @allows(result)
   claim every other: Price {
     if @allows(other) {
@@ -34,7 +37,7 @@ pub fn Endings.round_down(self, limit: Price) -> Price {
   @highest_up_to(limit) else @lowest_from(0)
 }
 
-fn Endings.highest_up_to(self, limit: Size) -> Price? {
+fn Endings.highest_up_to(self, limit: Limit) -> Price? {
   highest = @remainders.map(remainder => limit - (limit - remainder).floor_mod(@step)).max()
   Price.of(try highest)
 }

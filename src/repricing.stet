@@ -1,7 +1,7 @@
 // The new decision to reprice, for one item in one country. It takes amounts that Python has
 // already converted, and counts days from the item's launch.
 import ./endings { Endings }
-import ./money { Amount, Cents, Price, Tag }
+import ./money { Amount, Cents, PercentOff, Price, Tag }
 
 pub type Percent = Decimal(2)
 pub type Threshold = Percent where 0 <= it <= 100
@@ -14,7 +14,7 @@ pub data Policy {
 }
 
 // What the seller has chosen.
-pub data Terms { cents: Cents }
+pub data Terms { cents: Cents, percent_off: PercentOff? = none }
 
 // One day's terms, and the seller's price converted at that day's rate.
 pub data Quote { terms: Terms, converted: Amount }
@@ -22,7 +22,9 @@ pub data Quote { terms: Terms, converted: Amount }
 pub type Reason =
   | launched
   | new_dollar_price
+  | promotion_changed  // One began or ended, or its discount changed.
   | drift_earned
+  | frozen
   | small_drift
   | unconfirmed
   | resting
@@ -32,9 +34,14 @@ pub type Reason =
 pub data Shelf {
   tag: Tag,
   reason: Reason,
-  // The converted amount that the price was set from. Drift is measured from here and not from the
+  // The price before any discount.
+  regular: Price,
+  // The converted amount that `regular` was set from. Drift is measured from here and not from the
   // price, so that rounding to an ending never counts as drift.
   anchor: Amount,
+  // The latest price outside a promotion. It isn't always `regular`, which no shopper has seen if
+  // it was set during a promotion.
+  last_offered: Price?,
   changed_on: Size,
 }
 
@@ -64,18 +71,38 @@ fn Policy.reason(self, endings: Endings, yesterday: Shelf, quotes: [Quote]) -> R
   today = quotes.size - 1
   quote = quotes[today]
   if quote.terms.cents != quotes[today - 1].terms.cents { return :new_dollar_price }
+  if quote.terms != quotes[today - 1].terms { return :promotion_changed }
+  if quote.terms.percent_off is not none { return :frozen }
 
   drift = @drift(yesterday.anchor, quote.converted)
   if drift == :small { return :small_drift }
   if not @is_confirmed(yesterday.anchor, quotes, drift) { return :unconfirmed }
   if today - yesterday.changed_on < @rest_days { return :resting }
-  if endings.nearest(quote.converted) == yesterday.tag.price { return :same_ending }
+  if endings.nearest(quote.converted) == yesterday.regular { return :same_ending }
   :drift_earned
 }
 
+// A discount is rounded down to an ending, so that shoppers get at least what was promised.
+fn sale_price(endings: Endings, regular: Price, percent_off: PercentOff) -> Price {
+  endings.round_down(regular * (100 - percent_off) / 100)
+}
+
+fn tag_for(endings: Endings, terms: Terms, regular: Price, last_offered: Price?) -> Tag {
+  percent_off = terms.percent_off else return Tag { price: regular }
+  price = sale_price(endings, regular, percent_off)
+  Tag { price, former: if last_offered is some(former) and former > price { former } else { none } }
+}
+
 fn launch(endings: Endings, quote: Quote) -> Shelf {
-  tag = Tag { price: endings.nearest(quote.converted) }
-  Shelf { tag, reason: :launched, anchor: quote.converted, changed_on: 0 }
+  regular = endings.nearest(quote.converted)
+  Shelf {
+    tag: tag_for(endings, quote.terms, regular, none),
+    reason: :launched,
+    regular,
+    anchor: quote.converted,
+    last_offered: if quote.terms.percent_off is none { regular } else { none },
+    changed_on: 0,
+  }
 }
 
 fn Policy.next_shelf(self, endings: Endings, yesterday: Shelf, quotes: [Quote]) -> Shelf {
@@ -86,7 +113,12 @@ fn Policy.next_shelf(self, endings: Endings, yesterday: Shelf, quotes: [Quote]) 
   var shelf = Shelf { ..yesterday, reason: @reason(endings, yesterday, quotes) }
   if shelf.reason is :new_dollar_price | :drift_earned {
     shelf.anchor = quote.converted
-    shelf.tag = Tag { price: endings.nearest(quote.converted) }
+    shelf.regular = endings.nearest(quote.converted)
+  }
+
+  if quote.terms.percent_off is none { shelf.last_offered = shelf.regular }
+  if shelf.reason is :new_dollar_price | :promotion_changed | :drift_earned {
+    shelf.tag = tag_for(endings, quote.terms, shelf.regular, shelf.last_offered)
   }
 
   if shelf.tag.price != yesterday.tag.price { shelf.changed_on = today }
@@ -96,10 +128,52 @@ fn Policy.next_shelf(self, endings: Endings, yesterday: Shelf, quotes: [Quote]) 
 // Returns the shelf on each day, given the quote for each day.
 pub fn Policy.shelves(self, endings: Endings, quotes: [Quote]) -> List<Shelf> {
   claim result.size == quotes.size
+
+  // **Tidy.** Every price has an allowed ending.
   claim every shelf in result { endings.allows(shelf.tag.price) }
+
+  // **Frozen.** In a promotion, the tag changes only if the seller changes something.
+  claim every day in 1..quotes.size {
+    if quotes[day].terms.percent_off is not none and quotes[day].terms == quotes[day - 1].terms {
+      result[day].tag == result[day - 1].tag
+    }
+  }
+
+  // A rate can't slip in on the day that a promotion starts, changes or ends, either.
+  claim every day in 1..quotes.size {
+    if quotes[day].terms.cents == quotes[day - 1].terms.cents
+        and quotes[day].terms != quotes[day - 1].terms {
+      result[day].regular == result[day - 1].regular
+    }
+  }
+
+  claim every day, shelf in result { is_priced_from_regular(endings, quotes[day].terms, shelf) }
+
+  // **Honest.** A former price is above today's, and was the price on an earlier day that had no
+  // promotion.
+  claim every day, shelf in result {
+    if shelf.tag.former is some(former) {
+      former > shelf.tag.price and was_offered(former, quotes, result, day)
+    }
+  }
 
   var shelves = List<Shelf>()
   for today, quote in quotes {
+    invariant shelves.size == today
+    invariant if today > 0 and shelves[today - 1].last_offered is some(price) {
+      was_offered(price, quotes, shelves, today)
+    }
+
+    invariant every day, shelf in shelves {
+      is_priced_from_regular(endings, quotes[day].terms, shelf)
+    }
+
+    invariant every day, shelf in shelves {
+      if shelf.tag.former is some(former) {
+        former > shelf.tag.price and was_offered(former, quotes, shelves, day)
+      }
+    }
+
     shelf = if today == 0 {
       launch(endings, quote)
     } else {
@@ -110,4 +184,15 @@ pub fn Policy.shelves(self, endings: Endings, quotes: [Quote]) -> List<Shelf> {
   }
 
   shelves
+}
+
+spec fn is_priced_from_regular(endings: Endings, terms: Terms, shelf: Shelf) -> Bool {
+  percent_off = terms.percent_off else return shelf.tag == Tag { price: shelf.regular }
+  shelf.tag.price == sale_price(endings, shelf.regular, percent_off)
+}
+
+spec fn was_offered(price: Int, quotes: [Quote], shelves: [Shelf], until: Int) -> Bool {
+  any day in 0..until {
+    quotes[day].terms.percent_off is none and shelves[day].tag.price == price
+  }
 }

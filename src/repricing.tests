@@ -51,3 +51,41 @@ test "a seller's new price doesn't wait" {
   shelves = Policy {}.shelves(euros, [quote(10_000), quote(10_100, cents: 1010)])
   expect prices(shelves) == [9999, 10_099]
 }
+
+fn sale(converted: Amount, percent_off: PercentOff, cents: Cents = 1000) -> Quote {
+  Quote { terms: Terms { cents, percent_off }, converted }
+}
+
+fn Policy.tags(self, quotes: [Quote]) -> List<Tag> {
+  @shelves(euros, quotes).map(shelf => shelf.tag)
+}
+
+test "a promotion ignores the rate from its first day, and ends at the former price" {
+  discounted = Tag { price: 7999, former: 9999 }
+  expect eager.tags([quote(10_000), sale(15_000, 20), sale(5000, 20), quote(15_000), quote(15_000)])
+    == [Tag { price: 9999 }, discounted, discounted, Tag { price: 9999 }, Tag { price: 14_999 }]
+}
+
+test "a discount is rounded in the shopper's favor" {
+  expect eager.tags([quote(1000), sale(1000, 15)])[1] == Tag { price: 849, former: 999 }
+  expect eager.tags([quote(1000), sale(1000, 16)])[1] == Tag { price: 799, former: 999 }
+}
+
+test "an item that's launched in a promotion has no former price" {
+  expect eager.tags([sale(10_000, 20), sale(10_000, 50), quote(10_000)])
+    == [Tag { price: 7999 }, Tag { price: 4999 }, Tag { price: 9999 }]
+}
+
+test "raising the price in a promotion doesn't raise the former price" {
+  tags = eager.tags([quote(10_000), sale(11_000, 20, cents: 1100), sale(20_000, 20, cents: 2000)])
+  expect tags[1..] == [Tag { price: 8799, former: 9999 }, Tag { price: 15_999 }]
+}
+
+test "one promotion's price isn't the next one's former price" {
+  expect eager.tags([quote(10_000), sale(10_000, 20), sale(10_000, 50)])[2]
+    == Tag { price: 4999, former: 9999 }
+}
+
+test "the lowest allowed price can't be discounted" {
+  expect eager.tags([quote(49), sale(49, 99)])[1] == Tag { price: 49 }
+}
