@@ -60,6 +60,11 @@ fn Policy.drift(self, anchor: Amount, converted: Amount) -> Drift {
 
 // Has the drift been on the same side for long enough? Today's quote is the last.
 fn Policy.is_confirmed(self, anchor: Amount, quotes: [Quote], drift: Drift) -> Bool {
+  claim result
+    == (quotes.size >= @confirm_days and every at in quotes.size - @confirm_days..quotes.size {
+      @drift(anchor, quotes[at].converted) == drift
+    })
+
   quotes.size >= @confirm_days
     and quotes.last_items(@confirm_days).all(quote => @drift(anchor, quote.converted) == drift)
 }
@@ -67,6 +72,11 @@ fn Policy.is_confirmed(self, anchor: Amount, quotes: [Quote], drift: Drift) -> B
 // Says why today's price changes or holds. The quotes run from the launch through today.
 fn Policy.reason(self, endings: Endings, yesterday: Shelf, quotes: [Quote]) -> Reason {
   require quotes.size >= 2
+
+  claim if is_ordinary(quotes, quotes.size - 1) {
+    (result is :resting | :same_ending | :drift_earned)
+      == @has_lasted(yesterday.anchor, quotes, quotes.size - 1)
+  }
 
   today = quotes.size - 1
   quote = quotes[today]
@@ -84,6 +94,13 @@ fn Policy.reason(self, endings: Endings, yesterday: Shelf, quotes: [Quote]) -> R
 
 // A discount is rounded down to an ending, so that shoppers get at least what was promised.
 fn sale_price(endings: Endings, regular: Price, percent_off: PercentOff) -> Price {
+  // Shoppers get less only if there's no lower price to give them, and they never pay more.
+  claim result * 100 <= regular * (100 - percent_off) or every other: Price {
+    if endings.allows(other) { result <= other }
+  }
+
+  claim if endings.allows(regular) { result <= regular }
+
   endings.round_down(regular * (100 - percent_off) / 100)
 }
 
@@ -157,9 +174,35 @@ pub fn Policy.shelves(self, endings: Endings, quotes: [Quote]) -> List<Shelf> {
     }
   }
 
+  // **Still, but not stuck.** On an ordinary day, the price follows the rate if the drift has
+  // earned that, and otherwise holds.
+  claim every day in 1..quotes.size {
+    if is_ordinary(quotes, day) {
+      result[day].tag.price == @earned_price(endings, quotes, result, day)
+    }
+  }
+
+  // Drift is measured from the last day on which a conversion set the price.
+  claim every day, shelf in result {
+    shelf.regular == endings.nearest(shelf.anchor)
+      and shelf.anchor
+        == if is_set_anew(quotes, result, day) {
+          quotes[day].converted
+        } else {
+          result[day - 1].anchor
+        }
+  }
+
   var shelves = List<Shelf>()
   for today, quote in quotes {
     invariant shelves.size == today
+    invariant every day in 1..today {
+      if is_ordinary(quotes, day) {
+        shelves[day].tag.price == @earned_price(endings, quotes, shelves, day)
+      }
+    }
+
+    invariant if today > 0 { is_last_change(shelves[today - 1].changed_on, shelves) }
     invariant if today > 0 and shelves[today - 1].last_offered is some(price) {
       was_offered(price, quotes, shelves, today)
     }
@@ -180,7 +223,22 @@ pub fn Policy.shelves(self, endings: Endings, quotes: [Quote]) -> List<Shelf> {
       @next_shelf(endings, shelves[today - 1], quotes[..today + 1])
     }
 
+    prove if today > 0 {
+      @has_rested(shelves, today) == (today - shelves[today - 1].changed_on >= @rest_days)
+    }
+
+    prove if today > 0 {
+      @has_lasted(shelves[today - 1].anchor, quotes[..today + 1], today)
+        == @has_lasted(shelves[today - 1].anchor, quotes, today)
+    }
+
+    prove if today > 0 and is_ordinary(quotes, today) {
+      shelf.tag.price == @earned_price(endings, quotes, shelves, today)
+    }
+
+    spec before = shelves
     shelves.push(shelf)
+    prove every day in 1..today + 1 { @has_rested(shelves, day) == @has_rested(before, day) }
   }
 
   shelves
@@ -195,4 +253,55 @@ spec fn was_offered(price: Int, quotes: [Quote], shelves: [Shelf], until: Int) -
   any day in 0..until {
     quotes[day].terms.percent_off is none and shelves[day].tag.price == price
   }
+}
+
+spec fn is_ordinary(quotes: [Quote], day: Int) -> Bool {
+  quotes[day].terms.percent_off is none and quotes[day].terms == quotes[day - 1].terms
+}
+
+spec fn Policy.earned_price(
+  self,
+  endings: Endings,
+  quotes: [Quote],
+  shelves: [Shelf],
+  day: Int,
+) -> Int {
+  if @has_lasted(shelves[day - 1].anchor, quotes, day) and @has_rested(shelves, day) {
+    endings.nearest(quotes[day].converted)
+  } else {
+    shelves[day - 1].tag.price
+  }
+}
+
+spec fn Policy.has_lasted(self, anchor: Int, quotes: [Quote], day: Int) -> Bool {
+  first = day + 1 - @confirm_days
+  if first < 0 { return false }
+  is_up = every at in first..day + 1 { @is_large(quotes[at].converted - anchor, anchor) }
+  is_down = every at in first..day + 1 { @is_large(anchor - quotes[at].converted, anchor) }
+  is_up or is_down
+}
+
+spec fn Policy.is_large(self, gap: Int, anchor: Int) -> Bool {
+  gap > 0 and gap * 10_000 >= anchor * @threshold.units
+}
+
+spec fn Policy.has_rested(self, shelves: [Shelf], day: Int) -> Bool {
+  day >= @rest_days
+    and every earlier in day - @rest_days + 1..day { not is_change(shelves, earlier) }
+}
+
+spec fn is_change(shelves: [Shelf], day: Int) -> Bool {
+  day == 0 or shelves[day].tag.price != shelves[day - 1].tag.price
+}
+
+spec fn is_last_change(day: Int, shelves: [Shelf]) -> Bool {
+  0 <= day < shelves.size
+    and is_change(shelves, day)
+    and every later in day + 1..shelves.size { not is_change(shelves, later) }
+}
+
+spec fn is_set_anew(quotes: [Quote], shelves: [Shelf], day: Int) -> Bool {
+  day == 0
+    or quotes[day].terms.cents != quotes[day - 1].terms.cents
+    or (quotes[day].terms == quotes[day - 1].terms and is_change(shelves, day))
 }
