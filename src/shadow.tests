@@ -1,0 +1,97 @@
+import ./repricing { Terms }
+
+test "both sides get the same days, and the new one uses Python's conversion" {
+  var repricer = Repricer.new()
+  inputs = [
+    Input { date: year.date(1, 1), terms: Terms { cents: 3900 }, rate: 920_000 },
+    Input { date: year.date(1, 2), terms: Terms { cents: 3900 }, rate: 950_000 },
+  ]
+  days = run(edit repricer, Policy {}, :kettle, :de, inputs).days
+  expect days.map(day => day.date) == [year.date(1, 1), year.date(1, 2)]
+  expect days.map(day => day.quote.converted) == [3588, 3705]
+  expect days.map(day => day.old_tag.price) == [3599, 3699]
+  expect days.map(day => day.shelf.tag.price) == [3599, 3599]
+
+  Legacy.convert.answer_next(5000)
+  expect run(edit repricer, Policy {}, :kettle, :fi, inputs).days[0].shelf.tag.price == 4990
+}
+
+// A model of the new rules, written from README.md's words. It keeps running counts where the code
+// looks back, and finds endings by trying one written price after another.
+table written_endings(country: Country) -> Str {
+  :de        => ".49 .99"
+  :fi or :ch => ".50 .90"
+  :jp        => "80"
+  :br        => ".90"
+  :kw        => ".250 .500 .750 .950"
+}
+
+fn looks_right(country: Country, price: Int) -> Bool {
+  if price <= 0 { return false }
+  written = country.currency.format(price)
+  written_endings(country).words().any(ending => written.ends_with(ending))
+}
+
+fn first_right(country: Country, start: Int, direction: Int) -> Int {
+  var price = start
+  while not looks_right(country, price) { price += direction }
+  price
+}
+
+fn nearest_right(country: Country, amount: Int) -> Int {
+  below = first_right(country, amount, -1)
+  above = first_right(country, amount, 1)
+  if above - amount < amount - below { above } else { below }
+}
+
+fn model_tags(policy: Policy, country: Country, quotes: [Quote]) -> List<Tag> {
+  var tags = List<Tag>(), anchor = 0, regular = 0, offered = 0, days_up = 0, days_down = 0, age = 0
+  for index, quote in quotes {
+    age += 1
+    gap = quote.converted - anchor
+    is_large = gap.abs() * 10_000 >= anchor * policy.threshold.units
+    days_up = if is_large and gap > 0 { days_up + 1 } else { 0 }
+    days_down = if is_large and gap < 0 { days_down + 1 } else { 0 }
+
+    is_sellers = index == 0 or quote.terms.cents != quotes[index - 1].terms.cents
+    is_earned = not is_sellers
+      and quote.terms.percent_off is none
+      and quotes[index - 1].terms.percent_off is none
+      and max(days_up, days_down) >= policy.confirm_days
+      and age >= policy.rest_days
+      and nearest_right(country, quote.converted) != regular
+    if is_sellers or is_earned {
+      anchor = quote.converted
+      regular = nearest_right(country, anchor)
+      days_up = 0
+      days_down = 0
+    }
+
+    var tag = Tag { price: regular }
+    if quote.terms.percent_off is some(percent) {
+      tag.price = first_right(country, regular * (100 - percent) / 100, -1)
+      if offered > tag.price { tag.former = offered }
+    } else {
+      offered = regular
+    }
+
+    if index == 0 or tag.price != tags[index - 1].price { age = 0 }
+    tags.push(tag)
+  }
+
+  tags
+}
+
+test "the new prices for a whole year agree with the model" {
+  policy = each(
+    Policy {},
+    Policy { threshold: 0, confirm_days: 1, rest_days: 1 },
+    Policy { threshold: 0.75, confirm_days: 9, rest_days: 3 },
+  )
+  country = each(Country.all)
+  var repricer = Repricer.new()
+  for item in Item.all {
+    days = run(edit repricer, policy, item, country, year.inputs(7, item, country)).days
+    expect days.map(day => day.shelf.tag) == model_tags(policy, country, days.map(day => day.quote))
+  }
+}
