@@ -30,6 +30,9 @@ pub type Reason =
   | resting
   | same_ending
 
+// Is the price before any discount set from this day's conversion?
+pub fn Reason.sets_regular(self) -> Bool { self is :launched | :new_dollar_price | :drift_earned }
+
 // One day's price, why it was chosen, and what the next day's decision has to remember.
 pub data Shelf {
   tag: Tag,
@@ -128,7 +131,7 @@ fn Policy.next_shelf(self, endings: Endings, yesterday: Shelf, quotes: [Quote]) 
   today = quotes.size - 1
   quote = quotes[today]
   var shelf = Shelf { ..yesterday, reason: @reason(endings, yesterday, quotes) }
-  if shelf.reason is :new_dollar_price | :drift_earned {
+  if shelf.reason.sets_regular() {
     shelf.anchor = quote.converted
     shelf.regular = endings.nearest(quote.converted)
   }
@@ -196,6 +199,7 @@ pub fn Policy.shelves(self, endings: Endings, quotes: [Quote]) -> List<Shelf> {
   var shelves = List<Shelf>()
   for today, quote in quotes {
     invariant shelves.size == today
+    invariant every shelf in shelves { endings.allows(shelf.tag.price) }
     invariant every day in 1..today {
       if is_ordinary(quotes, day) {
         shelves[day].tag.price == @earned_price(endings, quotes, shelves, day)

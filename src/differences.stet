@@ -1,0 +1,90 @@
+// Finds the days on which the two sides differ, and the changes that led there.
+import ./shadow { Day }
+
+// A run of days, by their positions, on which the price or the former price differs.
+pub data Difference { first: Size, last: Size }
+
+pub fn differs(day: Day) -> Bool { day.old_tag != day.shelf.tag }
+
+pub fn find(days: [Day]) -> List<Difference> {
+  // **Nothing missed.** Every day that differs is in a run, and no other day is.
+  claim every at, day in days {
+    if day.old_tag != day.shelf.tag {
+      any run in result { run.first <= at <= run.last }
+    }
+  }
+
+  claim every run in result {
+    run.first <= run.last < days.size
+      and every at in run.first..run.last + 1 { days[at].old_tag != days[at].shelf.tag }
+  }
+
+  var runs = List<Difference>(), first = 0
+  for at, day in days {
+    invariant 0 <= first <= at and every open in first..at { differs(days[open]) }
+    invariant first == at or (at < days.size and differs(days[at]))
+    invariant every done in 0..first {
+      if differs(days[done]) {
+        any run in runs { run.first <= done <= run.last }
+      }
+    }
+
+    if not differs(day) {
+      first = at + 1
+    } else if at + 1 == days.size or not differs(days[at + 1]) {
+      runs.push(Difference { first, last: at })
+      first = at + 1
+    }
+  }
+
+  runs
+}
+
+pub fn old_changed(days: [Day], at: Size) -> Bool {
+  at == 0 or days[at].old_tag != days[at - 1].old_tag
+}
+
+pub fn new_changed(days: [Day], at: Size) -> Bool {
+  at == 0 or days[at].shelf.tag != days[at - 1].shelf.tag
+}
+
+// The seller's change counts even if neither tag shows it, since drift is measured from there.
+fn is_change(days: [Day], at: Size) -> Bool {
+  old_changed(days, at) or new_changed(days, at) or days[at].quote.terms != days[at - 1].quote.terms
+}
+
+fn latest_before(end: Size, is_wanted: fn(Size) -> Bool) -> Size? {
+  for at in reverse 0..end {
+    if is_wanted(at) { return at }
+  }
+
+  none
+}
+
+// Returns the days that explain a difference, in order: those that set the prices which last
+// agreed, and then every change since.
+pub fn Difference.causes(self, days: [Day]) -> List<Size> {
+  require @first <= @last < days.size
+
+  claim every at in @first..@last + 1 {
+    if at == 0
+        or days[at].old_tag != days[at - 1].old_tag
+        or days[at].shelf.tag != days[at - 1].shelf.tag {
+      result.has(at)
+    }
+  }
+
+  earlier = [
+    latest_before(@first, at => old_changed(days, at)),
+    latest_before(@first, at => new_changed(days, at)),
+    // After a promotion, the new side's price goes back to one that was set before it.
+    latest_before(@first, at => days[at].shelf.reason.sets_regular()),
+  ]
+  var causes = earlier.filter_map(at => at).sorted()
+  causes.dedup()
+  for at in @first..@last + 1 {
+    if is_change(days, at) { causes.push(at) }
+  }
+
+  causes
+}

@@ -1,0 +1,69 @@
+import ./money { Price, Tag }
+import ./repricing { Quote, Reason, Shelf, Terms }
+import ./year
+
+fn day_of(old_price: Price, new_price: Price, reason: Reason = :small_drift) -> Day {
+  Day {
+    date: year.date(1, 1),
+    quote: Quote { terms: Terms { cents: 100 }, converted: 100 },
+    old_tag: Tag { price: old_price },
+    shelf: Shelf {
+      tag: Tag { price: new_price },
+      reason,
+      regular: new_price,
+      anchor: 100,
+      last_offered: none,
+      changed_on: 0,
+    },
+  }
+}
+
+test "each difference is one whole run, even at either end of the year" {
+  days = [day_of(1, 2), day_of(2, 2), day_of(3, 2), day_of(4, 2), day_of(4, 4), day_of(5, 4)]
+  expect find(days) == [
+    Difference { first: 0, last: 0 },
+    Difference { first: 2, last: 3 },
+    Difference { first: 5, last: 5 },
+  ]
+}
+
+test "sides that always agree have no differences" {
+  expect find([]).is_empty()
+  expect find([day_of(1, 1), day_of(2, 2)]).is_empty()
+}
+
+test "a former price alone is a difference" {
+  day = Day { ..day_of(1, 1), old_tag: Tag { price: 1, former: 2 } }
+  expect find([day]) == [Difference { first: 0, last: 0 }]
+}
+
+test "the causes are each side's last earlier change, and every change since" {
+  days = [
+    day_of(1, 1, :launched),
+    day_of(2, 1),
+    day_of(3, 1),
+    day_of(3, 3, :drift_earned),
+    day_of(3, 3),
+    day_of(4, 3),
+    day_of(4, 3),
+    day_of(4, 5, :drift_earned),
+    day_of(5, 5),
+  ]
+  expect find(days).map(run => run.causes(days)) == [[0, 1, 2], [2, 3, 5, 7]]
+}
+
+test "the causes reach back past a promotion to the day that set the price" {
+  days = [
+    day_of(9, 9, :launched),
+    day_of(7, 7, :promotion_changed),
+    day_of(9, 9, :promotion_changed),
+    day_of(8, 9),
+  ]
+  expect find(days).map(run => run.causes(days)) == [[0, 2, 3]]
+}
+
+test "a seller's change is a cause even if no price moved" {
+  unseen = Day { ..day_of(1, 2), quote: Quote { terms: Terms { cents: 101 }, converted: 101 } }
+  days = [day_of(1, 2), day_of(1, 2), unseen]
+  expect find(days).map(run => run.causes(days)) == [[0, 2]]
+}
