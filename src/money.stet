@@ -36,6 +36,11 @@ pub fn Currency.format(self, amount: Size) -> Text {
   if @places == 0 { whole } else { "{whole}.{(amount % unit).zero_pad(@places)}" }
 }
 
+pub fn format_dollars(cents: Cents) -> Text {
+  "${(cents / 100).with_commas()}.{(cents % 100).zero_pad(2)}"
+}
+
+expect format_dollars(123_405) == "$1,234.05"
 expect Currency.eur.format(123_499) == "1,234.99"
 expect Currency.eur.format(5) == "0.05"
 expect Currency.jpy.format(5980) == "5,980"

@@ -7,10 +7,14 @@ pub type Percent = Decimal(2)
 pub type Threshold = Percent where 0 <= it <= 100
 pub type WaitDays = Int where it >= 1
 
+pub const default_threshold: Threshold = 3
+pub const default_confirm_days = 5
+pub const default_rest_days = 14
+
 pub data Policy {
-  threshold: Threshold = 3,    // How far the converted amount has to drift.
-  confirm_days: WaitDays = 5,  // For how many days in a row, on the same side.
-  rest_days: WaitDays = 14,    // How long after the price's last change.
+  threshold: Threshold = default_threshold,       // How far the converted amount has to drift.
+  confirm_days: WaitDays = default_confirm_days,  // For how many days in a row, on the same side.
+  rest_days: WaitDays = default_rest_days,        // How long after the price's last change.
 }
 
 // What the seller has chosen.
