@@ -48,9 +48,8 @@ pub fn new_changed(days: [Day], at: Size) -> Bool {
   at == 0 or days[at].shelf.tag != days[at - 1].shelf.tag
 }
 
-// The seller's change counts even if neither tag shows it, since drift is measured from there.
-fn is_change(days: [Day], at: Size) -> Bool {
-  old_changed(days, at) or new_changed(days, at) or days[at].quote.terms != days[at - 1].quote.terms
+pub fn seller_changed(days: [Day], at: Size) -> Bool {
+  at == 0 or days[at].quote.terms != days[at - 1].quote.terms
 }
 
 fn latest_before(end: Size, is_wanted: fn(Size) -> Bool) -> Size? {
@@ -74,16 +73,20 @@ pub fn Difference.causes(self, days: [Day]) -> List<Size> {
     }
   }
 
-  earlier = [
-    latest_before(@first, at => old_changed(days, at)),
-    latest_before(@first, at => new_changed(days, at)),
-    // After a promotion, the new side's price goes back to one that was set before it.
-    latest_before(@first, at => days[at].shelf.reason.sets_regular()),
-  ]
-  var causes = earlier.filter_map(at => at).sorted()
-  causes.dedup()
-  for at in @first..@last + 1 {
-    if is_change(days, at) { causes.push(at) }
+  // The old price rests on one change. The new one rests on the last day that it used the rate, and
+  // on all that the seller has done since.
+  old_set_on = latest_before(@first, at => old_changed(days, at)) else 0
+  new_set_on = latest_before(@first, at => days[at].shelf.reason.uses_rate()) else 0
+
+  var causes = List<Size>()
+  for at in 0..@last + 1 {
+    is_cause = if at >= @first {
+      old_changed(days, at) or new_changed(days, at) or seller_changed(days, at)
+    } else {
+      at == old_set_on or at == new_set_on or (at > new_set_on and seller_changed(days, at))
+    }
+
+    if is_cause { causes.push(at) }
   }
 
   causes

@@ -53,13 +53,14 @@ test "the causes are each side's last earlier change, and every change since" {
 }
 
 test "the causes reach back past a promotion to the day that set the price" {
+  on_sale = Quote { terms: Terms { cents: 100, percent_off: 20 }, converted: 100 }
   days = [
     day_of(9, 9, :launched),
-    day_of(7, 7, :promotion_changed),
+    Day { ..day_of(7, 7, :promotion_changed), quote: on_sale },
     day_of(9, 9, :promotion_changed),
     day_of(8, 9),
   ]
-  expect find(days).map(run => run.causes(days)) == [[0, 2, 3]]
+  expect find(days).map(run => run.causes(days)) == [[0, 1, 2, 3]]
 }
 
 test "a seller's change is a cause even if no price moved" {

@@ -13,7 +13,10 @@ fn tag_text(currency: Currency, tag: Tag) -> Text {
 // This is the drift that the day's decision saw. It's rounded toward zero, so that one which is
 // just short of the threshold doesn't seem to have reached it.
 fn drift_text(days: [Day], at: Size) -> Text {
-  if at == 0 or days[at].shelf.reason == :new_dollar_price { return "" }
+  if at == 0 or days[at].shelf.reason is :new_dollar_price | :new_dollar_price_in_promotion {
+    return ""
+  }
+
   anchor = days[at - 1].shelf.anchor
   hundredths = (days[at].quote.converted - anchor) * 10_000 / anchor
   if hundredths > 0 { "+{Percent.units(hundredths)}%" } else { "{Percent.units(hundredths)}%" }
@@ -40,6 +43,7 @@ fn seller_notes(before: Terms?, terms: Terms) -> List<Text> {
 
 table new_side_note(reason: Reason) -> Str? {
   :launched or :new_dollar_price => none
+  :new_dollar_price_in_promotion => "new kept the promotion's rate"
   :promotion_changed             => "new ignored the drift"
   :drift_earned                  => "new followed a lasting drift"
   :frozen                        => "new held (promotion)"
@@ -56,7 +60,7 @@ fn explanation(days: [Day], at: Size) -> Text {
     notes.push("old held")
   } else if notes.is_empty() {
     notes.push("old followed the rate")
-  } else if day.shelf.reason.sets_regular() and day.old_tag.price != day.shelf.tag.price {
+  } else if day.shelf.reason.uses_rate() and day.old_tag.price != day.shelf.tag.price {
     notes.push("rounded differently")
   }
 

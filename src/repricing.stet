@@ -26,6 +26,7 @@ pub data Quote { terms: Terms, converted: Amount }
 pub type Reason =
   | launched
   | new_dollar_price
+  | new_dollar_price_in_promotion
   | promotion_changed  // One began or ended, or its discount changed.
   | drift_earned
   | frozen
@@ -34,8 +35,8 @@ pub type Reason =
   | resting
   | same_ending
 
-// Is the price before any discount set from this day's conversion?
-pub fn Reason.sets_regular(self) -> Bool { self is :launched | :new_dollar_price | :drift_earned }
+// Is the price before any discount set from this day's rate?
+pub fn Reason.uses_rate(self) -> Bool { self is :launched | :new_dollar_price | :drift_earned }
 
 // One day's price, why it was chosen, and what the next day's decision has to remember.
 pub data Shelf {
@@ -65,15 +66,17 @@ fn Policy.drift(self, anchor: Amount, converted: Amount) -> Drift {
   }
 }
 
-// Has the drift been on the same side for long enough? Today's quote is the last.
-fn Policy.is_confirmed(self, anchor: Amount, quotes: [Quote], drift: Drift) -> Bool {
+// Has the drift been on the same side for long enough? Today's quote is the last. Days at another
+// dollar price don't count, since their gap from the anchor isn't the rate's doing.
+fn Policy.is_confirmed(self, anchor: Amount, quotes: [Quote], cents: Cents, drift: Drift) -> Bool {
   claim result
     == (quotes.size >= @confirm_days and every at in quotes.size - @confirm_days..quotes.size {
-      @drift(anchor, quotes[at].converted) == drift
+      quotes[at].terms.cents == cents and @drift(anchor, quotes[at].converted) == drift
     })
 
   quotes.size >= @confirm_days
-    and quotes.last_items(@confirm_days).all(quote => @drift(anchor, quote.converted) == drift)
+    and quotes.last_items(@confirm_days)
+      .all(quote => quote.terms.cents == cents and @drift(anchor, quote.converted) == drift)
 }
 
 // Says why today's price changes or holds. The quotes run from the launch through today.
@@ -87,13 +90,20 @@ fn Policy.reason(self, endings: Endings, yesterday: Shelf, quotes: [Quote]) -> R
 
   today = quotes.size - 1
   quote = quotes[today]
-  if quote.terms.cents != quotes[today - 1].terms.cents { return :new_dollar_price }
+  if quote.terms.cents != quotes[today - 1].terms.cents {
+    return if quote.terms.percent_off is none {
+      :new_dollar_price
+    } else {
+      :new_dollar_price_in_promotion
+    }
+  }
+
   if quote.terms != quotes[today - 1].terms { return :promotion_changed }
   if quote.terms.percent_off is not none { return :frozen }
 
   drift = @drift(yesterday.anchor, quote.converted)
   if drift == :small { return :small_drift }
-  if not @is_confirmed(yesterday.anchor, quotes, drift) { return :unconfirmed }
+  if not @is_confirmed(yesterday.anchor, quotes, quote.terms.cents, drift) { return :unconfirmed }
   if today - yesterday.changed_on < @rest_days { return :resting }
   if endings.nearest(quote.converted) == yesterday.regular { return :same_ending }
   :drift_earned
@@ -109,6 +119,14 @@ fn sale_price(endings: Endings, regular: Price, percent_off: PercentOff) -> Pric
   claim if endings.allows(regular) { result <= regular }
 
   endings.round_down(regular * (100 - percent_off) / 100)
+}
+
+// Applies a seller's change at the rate that the anchor was converted at. At today's rate, a cut in
+// the middle of a promotion could raise the price.
+fn rescaled(anchor: Amount, from: Cents, to: Cents) -> Amount {
+  claim is_rescaled(result, anchor, from, to)
+
+  Amount(anchor.mul_div(to, from, :half_up) else panic("no rate converts a price to so much"))
 }
 
 fn tag_for(endings: Endings, terms: Terms, regular: Price, last_offered: Price?) -> Tag {
@@ -135,13 +153,15 @@ fn Policy.next_shelf(self, endings: Endings, yesterday: Shelf, quotes: [Quote]) 
   today = quotes.size - 1
   quote = quotes[today]
   var shelf = Shelf { ..yesterday, reason: @reason(endings, yesterday, quotes) }
-  if shelf.reason.sets_regular() {
+  if shelf.reason.uses_rate() {
     shelf.anchor = quote.converted
-    shelf.regular = endings.nearest(quote.converted)
+  } else if shelf.reason == :new_dollar_price_in_promotion {
+    shelf.anchor = rescaled(yesterday.anchor, quotes[today - 1].terms.cents, quote.terms.cents)
   }
 
+  shelf.regular = endings.nearest(shelf.anchor)
   if quote.terms.percent_off is none { shelf.last_offered = shelf.regular }
-  if shelf.reason is :new_dollar_price | :promotion_changed | :drift_earned {
+  if shelf.reason != :frozen {
     shelf.tag = tag_for(endings, quote.terms, shelf.regular, shelf.last_offered)
   }
 
@@ -173,6 +193,11 @@ pub fn Policy.shelves(self, endings: Endings, quotes: [Quote]) -> List<Shelf> {
 
   claim every day, shelf in result { is_priced_from_regular(endings, quotes[day].terms, shelf) }
 
+  // Whatever the rate does, a seller's cut in a promotion never makes shoppers pay more.
+  claim every day in 1..quotes.size {
+    if is_cut_in_promotion(quotes, day) { result[day].tag.price <= result[day - 1].tag.price }
+  }
+
   // **Honest.** A former price is above today's, and was the price on an earlier day that had no
   // promotion.
   claim every day, shelf in result {
@@ -189,20 +214,23 @@ pub fn Policy.shelves(self, endings: Endings, quotes: [Quote]) -> List<Shelf> {
     }
   }
 
-  // Drift is measured from the last day on which a conversion set the price.
+  // Drift is measured from the amount that the price was set from. In a promotion, that never
+  // comes from the day's rate.
   claim every day, shelf in result {
-    shelf.regular == endings.nearest(shelf.anchor)
-      and shelf.anchor
-        == if is_set_anew(quotes, result, day) {
-          quotes[day].converted
-        } else {
-          result[day - 1].anchor
-        }
+    shelf.regular == endings.nearest(shelf.anchor) and is_anchored(quotes, result, day)
   }
 
   var shelves = List<Shelf>()
   for today, quote in quotes {
     invariant shelves.size == today
+    invariant every day in 1..today {
+      if is_cut_in_promotion(quotes, day) { shelves[day].tag.price <= shelves[day - 1].tag.price }
+    }
+
+    invariant every day, shelf in shelves {
+      shelf.regular == endings.nearest(shelf.anchor) and is_anchored(quotes, shelves, day)
+    }
+
     invariant every shelf in shelves { endings.allows(shelf.tag.price) }
     invariant every day in 1..today {
       if is_ordinary(quotes, day) {
@@ -244,6 +272,21 @@ pub fn Policy.shelves(self, endings: Endings, quotes: [Quote]) -> List<Shelf> {
       shelf.tag.price == @earned_price(endings, quotes, shelves, today)
     }
 
+    prove if today > 0 and is_cut_in_promotion(quotes, today) {
+      shelf.tag.price <= shelves[today - 1].tag.price
+    } by {
+      cut_lowers_anchor(
+        shelf.anchor,
+        shelves[today - 1].anchor,
+        quotes[today - 1].terms.cents,
+        quote.terms.cents,
+      )
+      nearest_keeps_order(endings, shelf.anchor, shelves[today - 1].anchor)
+      if quote.terms.percent_off is some(percent_off) {
+        sale_keeps_order(endings, shelf.regular, shelves[today - 1].regular, percent_off)
+      }
+    }
+
     spec before = shelves
     shelves.push(shelf)
     prove every day in 1..today + 1 { @has_rested(shelves, day) == @has_rested(before, day) }
@@ -255,6 +298,14 @@ pub fn Policy.shelves(self, endings: Endings, quotes: [Quote]) -> List<Shelf> {
 spec fn is_priced_from_regular(endings: Endings, terms: Terms, shelf: Shelf) -> Bool {
   percent_off = terms.percent_off else return shelf.tag == Tag { price: shelf.regular }
   shelf.tag.price == sale_price(endings, shelf.regular, percent_off)
+}
+
+spec fn is_cut_in_promotion(quotes: [Quote], day: Int) -> Bool {
+  terms = quotes[day].terms
+  earlier = quotes[day - 1].terms
+  terms.percent_off is not none
+    and terms.percent_off == earlier.percent_off
+    and terms.cents < earlier.cents
 }
 
 spec fn was_offered(price: Int, quotes: [Quote], shelves: [Shelf], until: Int) -> Bool {
@@ -286,7 +337,8 @@ spec fn Policy.has_lasted(self, anchor: Int, quotes: [Quote], day: Int) -> Bool 
   if first < 0 { return false }
   is_up = every at in first..day + 1 { @is_large(quotes[at].converted - anchor, anchor) }
   is_down = every at in first..day + 1 { @is_large(anchor - quotes[at].converted, anchor) }
-  is_up or is_down
+  is_one_price = every at in first..day + 1 { quotes[at].terms.cents == quotes[day].terms.cents }
+  is_one_price and (is_up or is_down)
 }
 
 spec fn Policy.is_large(self, gap: Int, anchor: Int) -> Bool {
@@ -308,8 +360,44 @@ spec fn is_last_change(day: Int, shelves: [Shelf]) -> Bool {
     and every later in day + 1..shelves.size { not is_change(shelves, later) }
 }
 
-spec fn is_set_anew(quotes: [Quote], shelves: [Shelf], day: Int) -> Bool {
-  day == 0
-    or quotes[day].terms.cents != quotes[day - 1].terms.cents
-    or (quotes[day].terms == quotes[day - 1].terms and is_change(shelves, day))
+spec fn is_anchored(quotes: [Quote], shelves: [Shelf], day: Int) -> Bool {
+  anchor = shelves[day].anchor
+  quote = quotes[day]
+  if day == 0 { return anchor == quote.converted }
+
+  earlier = shelves[day - 1].anchor
+  earlier_cents = quotes[day - 1].terms.cents
+  if quote.terms.cents == earlier_cents {
+    anchor
+      == if is_ordinary(quotes, day) and is_change(shelves, day) {
+        quote.converted
+      } else {
+        earlier
+      }
+  } else if quote.terms.percent_off is none {
+    anchor == quote.converted
+  } else {
+    is_rescaled(anchor, earlier, earlier_cents, quote.terms.cents)
+  }
+}
+
+// Is `amount` equal to `anchor * to / from`, with a half rounded up?
+spec fn is_rescaled(amount: Int, anchor: Int, from: Int, to: Int) -> Bool {
+  2 * amount * from <= 2 * anchor * to + from < 2 * (amount + 1) * from
+}
+
+proof fn cut_lowers_anchor(amount: Amount, anchor: Amount, from: Cents, to: Cents) {
+  require to < from, is_rescaled(amount, anchor, from, to)
+  claim amount <= anchor
+}
+
+proof fn nearest_keeps_order(endings: Endings, low: Amount, high: Amount) {
+  require low <= high
+  claim endings.nearest(low) <= endings.nearest(high)
+}
+
+proof fn sale_keeps_order(endings: Endings, low: Price, high: Price, percent_off: PercentOff) {
+  require low <= high
+  claim sale_price(endings, low, percent_off) <= sale_price(endings, high, percent_off)
+  prove low * (100 - percent_off) <= high * (100 - percent_off)
 }

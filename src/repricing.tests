@@ -89,3 +89,22 @@ test "one promotion's price isn't the next one's former price" {
 test "the lowest allowed price can't be discounted" {
   expect eager.tags([quote(49), sale(49, 99)])[1] == Tag { price: 49 }
 }
+
+test "a seller's cut in a promotion lowers the price, even after a devaluation" {
+  tags = eager.tags([
+    quote(10_000),
+    sale(10_000, 20),
+    sale(13_500, 20, cents: 900),
+    quote(13_500, cents: 900),
+    quote(13_500, cents: 900),
+  ])
+  expect tags[2..]
+    == [Tag { price: 7199, former: 9999 }, Tag { price: 8999 }, Tag { price: 13_499 }]
+}
+
+test "days at the seller's earlier price don't confirm a drift" {
+  after = quote(9500, cents: 900)
+  quotes = [quote(10_000), sale(10_000, 20), sale(9500, 20, cents: 900), after, after, after]
+  expect prices(Policy { ..eager, confirm_days: 4 }.shelves(euros, quotes))[3..]
+    == [8999, 8999, 9499]
+}

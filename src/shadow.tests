@@ -48,25 +48,37 @@ fn model_tags(policy: Policy, country: Country, quotes: [Quote]) -> List<Tag> {
   var tags = List<Tag>(), anchor = 0, regular = 0, offered = 0, days_up = 0, days_down = 0, age = 0
   for index, quote in quotes {
     age += 1
+    is_sellers = index == 0 or quote.terms.cents != quotes[index - 1].terms.cents
+    if is_sellers {
+      if index > 0 and quote.terms.percent_off is not none {
+        before = quotes[index - 1].terms.cents
+        anchor = (2 * anchor * quote.terms.cents + before) / (2 * before)
+      } else {
+        anchor = quote.converted
+      }
+
+      days_up = 0
+      days_down = 0
+    }
+
     gap = quote.converted - anchor
     is_large = gap.abs() * 10_000 >= anchor * policy.threshold.units
     days_up = if is_large and gap > 0 { days_up + 1 } else { 0 }
     days_down = if is_large and gap < 0 { days_down + 1 } else { 0 }
 
-    is_sellers = index == 0 or quote.terms.cents != quotes[index - 1].terms.cents
     is_earned = not is_sellers
       and quote.terms.percent_off is none
       and quotes[index - 1].terms.percent_off is none
       and max(days_up, days_down) >= policy.confirm_days
       and age >= policy.rest_days
       and nearest_right(country, quote.converted) != regular
-    if is_sellers or is_earned {
+    if is_earned {
       anchor = quote.converted
-      regular = nearest_right(country, anchor)
       days_up = 0
       days_down = 0
     }
 
+    regular = nearest_right(country, anchor)
     var tag = Tag { price: regular }
     if quote.terms.percent_off is some(percent) {
       tag.price = first_right(country, regular * (100 - percent) / 100, -1)
