@@ -9,6 +9,7 @@ import ./markets { Country }
 import ./report
 import ./repricing { Policy, Threshold, WaitDays }
 import ./shadow
+import ./summary
 import ./year { Item }
 
 // Lists where the old module's prices and the new ones differ in a made-up year, and why.
@@ -44,11 +45,13 @@ fn Options.histories(self) -> List<shadow.History> {
 
 fn main() -> u8 {
   options = cli.read<Options>("shadow-prices") catch e { return cli.report(e) }
-  for history in options.histories() {
+  histories = options.histories()
+  for history in histories {
     for difference in differences.find(history.days) {
       Console.print(report.difference_text(history, difference))
     }
   }
 
+  Console.print(summary.text(histories).trim_end())
   0
 }

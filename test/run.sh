@@ -7,6 +7,9 @@ set -eu
 cmp first second
 grep -q '^Kettle in Germany (EUR): differs for 7 days, 2027-01-20 to 2027-01-26$' first
 
+# The old module breaks each of the three rules, and the new side breaks none.
+test "$(tail -n 3 first | grep -cE ' [1-9][0-9,]* +0$')" = 3
+
 # The longest report there is: the new side changes its price whenever it can.
 "$PROGRAM" --drift 0 --confirm 1 --rest 1 > busy
 test "$(wc -l < busy)" -gt "$(wc -l < first)"
