@@ -3,7 +3,8 @@
 // Runs the old repricing module and the new rules through a made-up year, and lists where they
 // differ.
 import cli
-import ./differences
+import time
+import ./differences { Difference }
 import ./legacy { Repricer }
 import ./markets { Country }
 import ./report
@@ -12,11 +13,14 @@ import ./shadow
 import ./summary
 import ./year { Item }
 
+type DayOfYear = time.Date where it.year == year.number, "has to be in 2027"
+
 // Lists where the old module's prices and the new ones differ in a made-up year, and why.
 data Options {
   seed: Int = 1,  // picks the year's exchange rates
   item: Item?,  // list only this item
   country: Country?,  // list only this country
+  on: DayOfYear?,  // stop on this day of 2027, and list only what differs then
   drift: Threshold = repricing.default_threshold,  // the drift that can earn a change, in percent
   confirm: WaitDays = repricing.default_confirm_days,  // the days in a row that it has to last
   rest: WaitDays = repricing.default_rest_days,  // the days that a price holds after a change
@@ -25,6 +29,7 @@ data Options {
 Options is cli.Cli {
   item as "--item",
   country as "--country",
+  on as "--on DATE",
   drift as "--drift PERCENT",
   confirm as "--confirm DAYS",
   rest as "--rest DAYS"
@@ -35,7 +40,8 @@ fn Options.histories(self) -> List<shadow.History> {
   var repricer = Repricer.new(), histories = List<shadow.History>()
   for country in Country.all.filter(country => @country is none or @country == country) {
     for item in Item.all.filter(item => @item is none or @item == item) {
-      inputs = year.inputs(@seed, item, country)
+      inputs =
+        year.inputs(@seed, item, country).filter(input => input.date <= (@on else input.date))
       histories.push(shadow.run(edit repricer, policy, item, country, inputs))
     }
   }
@@ -43,11 +49,15 @@ fn Options.histories(self) -> List<shadow.History> {
   histories
 }
 
+fn Options.listed(self, days: [shadow.Day]) -> List<Difference> {
+  differences.find(days).filter(run => @on is none or days[run.last].date == @on)
+}
+
 fn main() -> u8 {
   options = cli.read<Options>("shadow-prices") catch e { return cli.report(e) }
   histories = options.histories()
   for history in histories {
-    for difference in differences.find(history.days) {
+    for difference in options.listed(history.days) {
       Console.print(report.difference_text(history, difference))
     }
   }

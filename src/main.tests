@@ -7,6 +7,11 @@ fn headings(result: CommandResult) -> List<Text> {
   result.stdout.lines().filter(line => line.contains(": differs for ")).map(line => "{line}")
 }
 
+fn length_in(heading: Str) -> Int? {
+  rest = try heading.cut_text("differs for ").1
+  rest.cut(' ').0.to_int()
+}
+
 test "an item and a country can be picked, which doesn't change their prices" with scenarios {
   with_tool(() => {
     picked = run_command("--item bicycle --country kw")
@@ -47,9 +52,40 @@ test "a bad option is refused by name" with scenarios {
     ("--country", "xx"),
     ("--item", "piano"),
     ("--seed", "one"),
+    ("--on", "2026-12-31"),
+    ("--on", "2028-01-01"),
+    ("--on", "2027-02-29"),
   )
   with_tool(() => {
     result = run_command("{option} {value}")
     expect result.exit_code == 2 and result.stdout == "" and result.stderr.contains(option)
+  })
+}
+
+test "a day lists only what differs then, and nothing that came later" with scenarios {
+  with_tool(() => {
+    result = run_command("--item kettle --country de --on 2027-03-05")
+    expect headings(result)
+      == ["Kettle in Germany (EUR): differs for 5 days, 2027-03-01 to 2027-03-05"]
+    dates =
+      result.stdout.lines().filter(line => line.starts_with("  2027")).map(line => line[2..12])
+    expect dates == ["2027-01-01", "2027-01-27", "2027-03-01", "2027-03-05"]
+    expect result.stdout.contains("12 of 64 daily prices differ.")
+  })
+}
+
+test "a day lists nothing if the prices agree, or the country hasn't opened" with scenarios {
+  (country, total) = each(("de", "7 of 27"), ("kw", "0 of 0"))
+  with_tool(() => {
+    result = run_command("--item kettle --country {country} --on 2027-01-27")
+    expect result.exit_code == 0 and result.stdout.starts_with("{total} daily prices differ.")
+  })
+}
+
+test "the whole year's headings account for every price that differs" with scenarios {
+  with_tool(() => {
+    result = run_command("")
+    listed = headings(result).sum(heading => length_in(heading) else panic("it has a length"))
+    expect result.stdout.contains("\n{listed.with_commas()} of 7,764 daily prices differ.")
   })
 }
