@@ -21,3 +21,15 @@
    enough, and the price has rested since its last change.
 5. Prices don't get stuck: a drift that has earned a change gets it.
 6. The report leaves out no day on which the two prices differ, and no change that led to it.
+
+## Other rules
+- A price differs if either the price or its "was" does.
+- An amount halfway between two endings goes to the lower one.
+- A drift exactly at the threshold counts. The drift that's printed is rounded toward zero.
+- A launch, and a promotion's start or end, restart the rest like any other change of price. So a
+  promotion ends at the frozen regular price, and the rate has to wait its turn after that.
+- Days during a promotion or a rest count toward a drift's lasting. Days before the seller's latest
+  change of dollar price don't.
+- A drift that rounds to the same price changes nothing, and goes on adding up.
+- An item that's launched during a promotion has no "was" until it has been offered without one.
+- The old module has one ending for each currency, so it gives Finland the German .99 all year.
