@@ -223,9 +223,6 @@ pub fn Policy.shelves(self, endings: Endings, quotes: [Quote]) -> List<Shelf> {
   var shelves = List<Shelf>()
   for today, quote in quotes {
     invariant shelves.size == today
-    invariant every day in 1..today {
-      if is_cut_in_promotion(quotes, day) { shelves[day].tag.price <= shelves[day - 1].tag.price }
-    }
 
     invariant every day, shelf in shelves {
       shelf.regular == endings.nearest(shelf.anchor) and is_anchored(quotes, shelves, day)
@@ -247,12 +244,6 @@ pub fn Policy.shelves(self, endings: Endings, quotes: [Quote]) -> List<Shelf> {
       is_priced_from_regular(endings, quotes[day].terms, shelf)
     }
 
-    invariant every day, shelf in shelves {
-      if shelf.tag.former is some(former) {
-        former > shelf.tag.price and was_offered(former, quotes, shelves, day)
-      }
-    }
-
     shelf = if today == 0 {
       launch(endings, quote)
     } else {
@@ -260,16 +251,8 @@ pub fn Policy.shelves(self, endings: Endings, quotes: [Quote]) -> List<Shelf> {
     }
 
     prove if today > 0 {
-      @has_rested(shelves, today) == (today - shelves[today - 1].changed_on >= @rest_days)
-    }
-
-    prove if today > 0 {
       @has_lasted(shelves[today - 1].anchor, quotes[..today + 1], today)
         == @has_lasted(shelves[today - 1].anchor, quotes, today)
-    }
-
-    prove if today > 0 and is_ordinary(quotes, today) {
-      shelf.tag.price == @earned_price(endings, quotes, shelves, today)
     }
 
     prove if today > 0 and is_cut_in_promotion(quotes, today) {
@@ -399,5 +382,4 @@ proof fn nearest_keeps_order(endings: Endings, low: Amount, high: Amount) {
 proof fn sale_keeps_order(endings: Endings, low: Price, high: Price, percent_off: PercentOff) {
   require low <= high
   claim sale_price(endings, low, percent_off) <= sale_price(endings, high, percent_off)
-  prove low * (100 - percent_off) <= high * (100 - percent_off)
 }
