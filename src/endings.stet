@@ -20,6 +20,11 @@ pub fn Endings.nearest(self, amount: Amount) -> Price {
     if @allows(other) { (result - amount).abs() <= (other - amount).abs() }
   }
 
+  // A tie goes to the lower price.
+  claim every other: Price {
+    if @allows(other) and (other - amount).abs() == (result - amount).abs() { result <= other }
+  }
+
   above = @lowest_from(amount)
   below = @highest_up_to(amount) else return above
   if amount - below <= above - amount { below } else { above }
