@@ -1,6 +1,6 @@
 // The countries that the marketplace sells in.
 import ./endings { Endings }
-import ./money { Currency }
+import ./money { Currency, Price }
 
 pub table Country | title: Str    | currency: Currency {
   de              | "Germany"     | :eur
@@ -11,7 +11,20 @@ pub table Country | title: Str    | currency: Currency {
   kw              | "Kuwait"      | :kwd
 }
 
+// README.md's list of endings, stated without `Endings`, so that a slip in either one is caught.
+pub spec fn Country.is_tidy(self, price: Int) -> Bool {
+  price > 0 and match self {
+    :de => price % 100 is 49 | 99
+    :fi | :ch => price % 100 is 50 | 90
+    :jp => price % 100 == 80
+    :br => price % 100 == 90
+    :kw => price % 1000 is 250 | 500 | 750 | 950
+  }
+}
+
 pub fn Country.endings(self) -> Endings {
+  claim every price: Price { result.allows(price) == @is_tidy(price) }
+
   match self {
     :de => Endings { step: 100, remainders: [49, 99] }
     :fi | :ch => Endings { step: 100, remainders: [50, 90] }
