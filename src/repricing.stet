@@ -206,6 +206,9 @@ pub fn Policy.shelves(self, endings: Endings, quotes: [Quote]) -> List<Shelf> {
     }
   }
 
+  // It's the price on the last such day, and it's shown whenever that's above today's.
+  claim every day, shelf in result { shows_last_offer(shelf.tag, quotes, result, day) }
+
   // **Still, but not stuck.** On an ordinary day, the price follows the rate if the drift has
   // earned that, and otherwise holds.
   claim every day in 1..quotes.size {
@@ -239,6 +242,14 @@ pub fn Policy.shelves(self, endings: Endings, quotes: [Quote]) -> List<Shelf> {
     invariant if today > 0 and shelves[today - 1].last_offered is some(price) {
       was_offered(price, quotes, shelves, today)
     }
+
+    invariant every day in 0..today {
+      if is_last_offer(quotes, day, today - 1) {
+        shelves[today - 1].last_offered == shelves[day].tag.price
+      }
+    }
+
+    invariant every day, shelf in shelves { shows_last_offer(shelf.tag, quotes, shelves, day) }
 
     invariant every day, shelf in shelves {
       is_priced_from_regular(endings, quotes[day].terms, shelf)
@@ -294,6 +305,21 @@ spec fn is_cut_in_promotion(quotes: [Quote], day: Int) -> Bool {
 spec fn was_offered(price: Int, quotes: [Quote], shelves: [Shelf], until: Int) -> Bool {
   any day in 0..until {
     quotes[day].terms.percent_off is none and shelves[day].tag.price == price
+  }
+}
+
+// Is `day` the last one up to `today` that had no promotion?
+spec fn is_last_offer(quotes: [Quote], day: Int, today: Int) -> Bool {
+  quotes[day].terms.percent_off is none
+    and every later in day + 1..today + 1 { quotes[later].terms.percent_off is not none }
+}
+
+spec fn shows_last_offer(tag: Tag, quotes: [Quote], shelves: [Shelf], today: Int) -> Bool {
+  every day in 0..today + 1 {
+    if is_last_offer(quotes, day, today) {
+      offered = shelves[day].tag.price
+      if offered > tag.price { tag.former == offered } else { tag.former is none }
+    }
   }
 }
 
