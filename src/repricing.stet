@@ -223,6 +223,16 @@ pub fn Policy.shelves(self, endings: Endings, quotes: [Quote]) -> List<Shelf> {
     shelf.regular == endings.nearest(shelf.anchor) and is_anchored(quotes, result, day)
   }
 
+  // **Explained.** The reason that's given for each day is the true one.
+  claim every day, shelf in result { @is_true_reason(shelf.reason, endings, quotes, result, day) }
+
+  // A reader who's told that the price held, or that it followed a drift, can believe it.
+  claim every day in 1..quotes.size {
+    if quotes[day].terms == quotes[day - 1].terms {
+      (result[day].tag != result[day - 1].tag) == (result[day].reason == :drift_earned)
+    }
+  }
+
   var shelves = List<Shelf>()
   for today, quote in quotes {
     invariant shelves.size == today
@@ -253,6 +263,10 @@ pub fn Policy.shelves(self, endings: Endings, quotes: [Quote]) -> List<Shelf> {
 
     invariant every day, shelf in shelves {
       is_priced_from_regular(endings, quotes[day].terms, shelf)
+    }
+
+    invariant every day, shelf in shelves {
+      @is_true_reason(shelf.reason, endings, quotes, shelves, day)
     }
 
     shelf = if today == 0 {
@@ -338,6 +352,37 @@ spec fn Policy.earned_price(
     endings.nearest(quotes[day].converted)
   } else {
     shelves[day - 1].tag.price
+  }
+}
+
+// What each reason tells a reader about the day. No two are ever true together.
+spec fn Policy.is_true_reason(
+  self,
+  reason: Reason,
+  endings: Endings,
+  quotes: [Quote],
+  shelves: [Shelf],
+  day: Int,
+) -> Bool {
+  if day == 0 { return reason == :launched }
+
+  terms = quotes[day].terms
+  earlier = quotes[day - 1].terms
+  anchor = shelves[day - 1].anchor
+  is_large = @is_large((quotes[day].converted - anchor).abs(), anchor)
+  has_lasted = is_ordinary(quotes, day) and @has_lasted(anchor, quotes, day)
+  is_same_price = endings.nearest(quotes[day].converted) == shelves[day - 1].tag.price
+  match reason {
+    :launched => false
+    :new_dollar_price => terms.cents != earlier.cents and terms.percent_off is none
+    :new_dollar_price_in_promotion => terms.cents != earlier.cents and terms.percent_off is not none
+    :promotion_changed => terms.cents == earlier.cents and terms.percent_off != earlier.percent_off
+    :frozen => terms == earlier and terms.percent_off is not none
+    :small_drift => is_ordinary(quotes, day) and not is_large
+    :unconfirmed => is_ordinary(quotes, day) and is_large and not has_lasted
+    :resting => has_lasted and not @has_rested(shelves, day)
+    :same_ending => has_lasted and @has_rested(shelves, day) and is_same_price
+    :drift_earned => has_lasted and @has_rested(shelves, day) and not is_same_price
   }
 }
 
