@@ -118,6 +118,11 @@ fn sale_price(endings: Endings, regular: Price, percent_off: PercentOff) -> Pric
 
   claim if endings.allows(regular) { result <= regular }
 
+  // The seller gives up no more than it takes to reach an ending.
+  claim every other: Price {
+    if endings.allows(other) and other * 100 <= regular * (100 - percent_off) { other <= result }
+  }
+
   endings.round_down(regular * (100 - percent_off) / 100)
 }
 
