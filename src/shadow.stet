@@ -9,7 +9,42 @@ import ./year { Input, Item }
 // What each side did on one day.
 pub data Day { date: Date, quote: Quote, old_tag: Tag, shelf: Shelf }
 
-pub data History { item: Item, country: Country, days: List<Day> }
+// One item's days in one country, from its launch there. The spec's three rules are on the type, so
+// that they hold for whatever the command lists or counts.
+pub type History {
+  pub readonly item: Item,
+  pub readonly country: Country,
+  pub readonly days: List<Day>,
+}
+  // **Tidy.** Every new price has one of this country's endings.
+  claim every day in @days { @country.is_tidy(day.shelf.tag.price) }
+  // **Frozen.** In a promotion, the new tag changes only if the seller changes something.
+  claim every at in 1..@days.size {
+    if @days[at].quote.terms.percent_off is not none
+        and @days[at].quote.terms == @days[at - 1].quote.terms {
+      @days[at].shelf.tag == @days[at - 1].shelf.tag
+    }
+  }
+  // **Honest.** A former price is above today's, and this item was offered at it in this country.
+  claim every at, day in @days {
+    if day.shelf.tag.former is some(former) {
+      former > day.shelf.tag.price and any earlier in 0..at {
+        @days[earlier].quote.terms.percent_off is none and @days[earlier].shelf.tag.price == former
+      }
+    }
+  }
+
+fn convert_all(inputs: [Input], currency: Str) -> List<Quote> {
+  claim result.size == inputs.size and every at, quote in result { quote.terms == inputs[at].terms }
+
+  var quotes = List<Quote>()
+  for input in inputs {
+    converted = Legacy.convert(input.terms.cents, input.rate, currency)
+    quotes.push(Quote { terms: input.terms, converted })
+  }
+
+  quotes
+}
 
 // The inputs start at the item's launch in this country, so `repricer` mustn't have seen it there.
 pub fn run(
@@ -19,16 +54,25 @@ pub fn run(
   country: Country,
   inputs: [Input],
 ) -> History {
-  currency = country.currency.code
-  quotes = inputs.map(input => Quote {
-    terms: input.terms,
-    converted: Legacy.convert(input.terms.cents, input.rate, currency),
-  })
+  claim result.item == item and result.country == country
+  claim result.days.size == inputs.size and every at, day in result.days {
+    day.date == inputs[at].date and day.quote.terms == inputs[at].terms
+  }
 
+  // So all that's claimed of `shelves` holds for the history, with this country's endings.
+  claim result.days.map(day => day.shelf)
+    == policy.shelves(country.endings(), result.days.map(day => day.quote))
+
+  currency = country.currency.code
+  quotes = convert_all(inputs, currency)
   shelves = policy.shelves(country.endings(), quotes)
 
   var days = List<Day>()
   for index, input in inputs {
+    invariant days.size == index and every at, day in days {
+      day.date == inputs[at].date and day.quote == quotes[at] and day.shelf == shelves[at]
+    }
+
     terms = input.terms
     old_tag = repricer.publish(
       item.name, country.name, currency, terms.cents, input.rate, terms.percent_off,
