@@ -36,9 +36,13 @@ pub type History {
 
 fn convert_all(inputs: [Input], currency: Str) -> List<Quote> {
   claim result.size == inputs.size and every at, quote in result { quote.terms == inputs[at].terms }
+  claim every at, quote in result { was_converted(inputs[at], currency, quote.converted) }
 
   var quotes = List<Quote>()
-  for input in inputs {
+  for index, input in inputs {
+    invariant quotes.size == index
+    invariant every at, quote in quotes { was_converted(inputs[at], currency, quote.converted) }
+
     converted = Legacy.convert(input.terms.cents, input.rate, currency)
     quotes.push(Quote { terms: input.terms, converted })
   }
@@ -63,6 +67,13 @@ pub fn run(
   claim result.days.map(day => day.shelf)
     == policy.shelves(country.endings(), result.days.map(day => day.quote))
 
+  // Each day shows Python's answers for that day, item and country.
+  claim every at, day in result.days {
+    was_converted(inputs[at], country.currency.code, day.quote.converted)
+  }
+
+  claim were_published(item, country, inputs, result.days)
+
   currency = country.currency.code
   quotes = convert_all(inputs, currency)
   shelves = policy.shelves(country.endings(), quotes)
@@ -73,6 +84,8 @@ pub fn run(
       day.date == inputs[at].date and day.quote == quotes[at] and day.shelf == shelves[at]
     }
 
+    invariant were_published(item, country, inputs, days)
+
     terms = input.terms
     old_tag = repricer.publish(
       item.name, country.name, currency, terms.cents, input.rate, terms.percent_off,
@@ -81,4 +94,24 @@ pub fn run(
   }
 
   History { item, country, days }
+}
+
+spec fn was_converted(input: Input, currency: Str, amount: Int) -> Bool {
+  any Legacy.convert(cents, rate, code) returned answer {
+    cents == input.terms.cents and rate == input.rate and code == currency and answer == amount
+  }
+}
+
+// The old module remembers what it's told, so it has to get each day once, and in order.
+spec fn were_published(item: Item, country: Country, inputs: [Input], days: [Day]) -> Bool {
+  calls = Repricer.publish.calls
+  calls.size == days.size and every at, call in calls {
+    call.args.item == item.name
+      and call.args.country == country.name
+      and call.args.currency == country.currency.code
+      and call.args.cents == inputs[at].terms.cents
+      and call.args.rate == inputs[at].rate
+      and call.args.percent_off == inputs[at].terms.percent_off
+      and call.result == days[at].old_tag
+  }
 }
