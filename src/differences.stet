@@ -19,6 +19,10 @@ pub fn find(days: [Day]) -> List<Difference> {
       and every at in run.first..run.last + 1 { days[at].old_tag != days[at].shelf.tag }
   }
 
+  // A run is never split, cut short or listed twice.
+  claim every run in result { run.is_whole(days) }
+  claim every at in 1..result.size { result[at - 1].last < result[at].first }
+
   var runs = List<Difference>(), first = 0
   for at, day in days {
     invariant 0 <= first <= at and every open in first..at { differs(days[open]) }
@@ -29,6 +33,12 @@ pub fn find(days: [Day]) -> List<Difference> {
       }
     }
 
+    invariant first == 0
+      or first == days.size
+      or not differs(days[first - 1])
+      or not differs(days[first])
+    invariant every run in runs { run.is_whole(days) and run.last < first }
+
     if not differs(day) {
       first = at + 1
     } else if at + 1 == days.size or not differs(days[at + 1]) {
@@ -38,6 +48,13 @@ pub fn find(days: [Day]) -> List<Difference> {
   }
 
   runs
+}
+
+// Do the sides differ on all of these days, and agree on the days next to them?
+pub spec fn Difference.is_whole(self, days: [Day]) -> Bool {
+  @first <= @last < days.size and every at in max(@first - 1, 0)..min(@last + 2, days.size) {
+    (days[at].old_tag != days[at].shelf.tag) == (@first <= at <= @last)
+  }
 }
 
 pub fn old_changed(days: [Day], at: Size) -> Bool {
