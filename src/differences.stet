@@ -90,21 +90,48 @@ pub fn Difference.causes(self, days: [Day]) -> List<Size> {
     }
   }
 
+  claim every at in 0..@last + 1 { result.has(at) == @is_caused_on(days, at) }
+  claim every at in result { at <= @last }
+  claim every index in 1..result.size { result[index - 1] < result[index] }
+
   // The old price rests on one change. The new one rests on the last day that it used the rate, and
   // on all that the seller has done since.
   old_set_on = latest_before(@first, at => old_changed(days, at)) else 0
   new_set_on = latest_before(@first, at => days[at].shelf.reason.uses_rate()) else 0
 
+  prove old_changed(days, old_set_on)
+  prove new_set_on == 0 or days[new_set_on].shelf.reason.uses_rate()
+  prove every later in old_set_on + 1..@first { days[later].old_tag == days[later - 1].old_tag }
+  prove every later in new_set_on + 1..@first { not days[later].shelf.reason.uses_rate() }
+
   var causes = List<Size>()
   for at in 0..@last + 1 {
+    invariant every cause in causes { cause < at }
+    invariant every done in 0..at { causes.has(done) == @is_caused_on(days, done) }
+
     is_cause = if at >= @first {
       old_changed(days, at) or new_changed(days, at) or seller_changed(days, at)
     } else {
       at == old_set_on or at == new_set_on or (at > new_set_on and seller_changed(days, at))
     }
 
+    prove is_cause == @is_caused_on(days, at)
     if is_cause { causes.push(at) }
   }
 
   causes
+}
+
+// Every change in a run is a cause. One from before it is a cause unless a later one replaced it:
+// any change replaces the old price, and only a use of the rate replaces the new one.
+spec fn Difference.is_caused_on(self, days: [Day], at: Int) -> Bool {
+  is_old_change = at == 0 or days[at].old_tag != days[at - 1].old_tag
+  is_new_change = at == 0 or days[at].shelf.tag != days[at - 1].shelf.tag
+  is_sellers = at == 0 or days[at].quote.terms != days[at - 1].quote.terms
+  if at >= @first { return is_old_change or is_new_change or is_sellers }
+
+  old_stands = every later in at + 1..@first { days[later].old_tag == days[later - 1].old_tag }
+  new_stands = every later in at + 1..@first { not days[later].shelf.reason.uses_rate() }
+  (is_old_change and old_stands)
+    or ((is_sellers or days[at].shelf.reason.uses_rate()) and new_stands)
 }
