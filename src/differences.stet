@@ -1,5 +1,5 @@
 // Finds the days on which the two sides differ, and the changes that led there.
-import ./shadow { Day }
+import ./shadow { Day, History }
 
 // A run of days, by their positions, on which the price or the former price differs.
 pub data Difference { first: Size, last: Size }
@@ -134,4 +134,64 @@ spec fn Difference.is_caused_on(self, days: [Day], at: Int) -> Bool {
   new_stands = every later in at + 1..@first { not days[later].shelf.reason.uses_rate() }
   (is_old_change and old_stands)
     or ((is_sellers or days[at].shelf.reason.uses_rate()) and new_stands)
+}
+
+// **Nothing unexplained.** A reader can follow each side's price from a listed day that set it,
+// before the run or at the launch, to the run's end, and never meet a change that isn't listed.
+pub proof fn causes_explain_both_prices(history: History, run: Difference) {
+  require run.first <= run.last < history.days.size
+
+  claim any start in run.causes(history.days) {
+    start < max(run.first, 1)
+      and traces_old_price(history, run.causes(history.days), start, run.last)
+  }
+
+  claim any start in run.causes(history.days) {
+    start < max(run.first, 1)
+      and traces_new_price(history, run.causes(history.days), start, run.last)
+  }
+
+  days = history.days
+  causes = run.causes(days)
+  old_start = last_old_change(days, max(run.first - 1, 0))
+  prove causes.has(old_start) and traces_old_price(history, causes, old_start, run.last)
+  new_start = days[..run.first].find_last_where(day => day.shelf.reason.uses_rate()) else 0
+  prove days[0].shelf.reason.uses_rate()
+  prove days[new_start].shelf.reason.uses_rate()
+  prove every at in new_start + 1..run.first { not days[at].shelf.reason.uses_rate() }
+  prove every at in new_start + 1..run.last + 1 {
+    if days[at].quote.terms != days[at - 1].quote.terms {
+      run.is_caused_on(days, at) and causes.has(at)
+    }
+  }
+
+  prove causes.has(new_start) and traces_new_price(history, causes, new_start, run.last)
+}
+
+spec fn traces_old_price(history: History, listed: [Size], start: Int, last: Int) -> Bool {
+  days = history.days
+  (start == 0 or days[start].old_tag != days[start - 1].old_tag)
+    and every at in start + 1..last + 1 {
+      listed.has(at) or days[at].old_tag == days[at - 1].old_tag
+    }
+}
+
+spec fn traces_new_price(history: History, listed: [Size], start: Int, last: Int) -> Bool {
+  days = history.days
+  days[start].shelf.regular == history.country.endings().nearest(days[start].quote.converted)
+    and every at in start + 1..last + 1 {
+      listed.has(at)
+        or (days[at].shelf.tag == days[at - 1].shelf.tag
+          and days[at].quote.terms == days[at - 1].quote.terms)
+    }
+}
+
+spec fn last_old_change(days: [Day], last: Int) -> Int {
+  require 0 <= last < days.size
+
+  claim 0 <= result <= last and (result == 0 or days[result].old_tag != days[result - 1].old_tag)
+  claim every at in result + 1..last + 1 { days[at].old_tag == days[at - 1].old_tag }
+
+  if last == 0 or days[last].old_tag != days[last - 1].old_tag { return last }
+  last_old_change(days, last - 1)
 }

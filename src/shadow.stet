@@ -33,6 +33,17 @@ pub type History {
       }
     }
   }
+  // The new price is either set afresh from the day's conversion, or else it moves only when the
+  // seller does something. That's why a difference's causes can stop at the last use of the rate.
+  claim every at, day in @days {
+    if day.shelf.reason.uses_rate() {
+      day.shelf.regular == @country.endings().nearest(day.quote.converted)
+    } else {
+      at > 0
+        and (day.quote.terms != @days[at - 1].quote.terms
+          or day.shelf.tag == @days[at - 1].shelf.tag)
+    }
+  }
 
 fn convert_all(inputs: [Input], currency: Str) -> List<Quote> {
   claim result.size == inputs.size and every at, quote in result { quote.terms == inputs[at].terms }
