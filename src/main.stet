@@ -50,8 +50,23 @@ fn Options.histories(self) -> List<shadow.History> {
 }
 
 fn Options.listed(self, days: [shadow.Day]) -> List<Difference> {
-  differences.find(days).filter(run => @on is none or days[run.last].date == @on)
+  // **Nothing missed.** A day that's asked about and differs is in a listed run, and every listed
+  // run has such a day.
+  claim every at, day in days {
+    if @asks_about(day.date) and day.old_tag != day.shelf.tag {
+      any run in result { run.first <= at <= run.last }
+    }
+  }
+
+  claim every run in result {
+    run.is_whole(days) and any at in run.first..run.last + 1 { @asks_about(days[at].date) }
+  }
+
+  differences.find(days)
+    .filter(run => @on is none or days[run.first..run.last + 1].any(day => day.date == @on))
 }
+
+spec fn Options.asks_about(self, date: time.Date) -> Bool { @on is none or @on == date }
 
 fn main() -> u8 {
   options = cli.read<Options>("shadow-prices") catch e { return cli.report(e) }
