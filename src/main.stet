@@ -35,15 +35,41 @@ Options is cli.Cli {
   rest as "--rest DAYS"
 }
 
+const all_pairs: List<(Item, Country)> =
+  Country.all.flat_map(country => Item.all.map(item => (item, country)))
+
+fn Options.chosen(self) -> List<(Item, Country)> {
+  // No pair is left out, and none comes twice, which the old module's memory would notice.
+  claim every country: Country {
+    every item: Item {
+      is_chosen = (@item else item) == item and (@country else country) == country
+      result.count_of((item, country)) == if is_chosen { 1 } else { 0 }
+    }
+  }
+
+  all_pairs.filter(
+    ((item, country)) => (@item is none or @item == item)
+      and (@country is none or @country == country)
+  )
+}
+
 fn Options.histories(self) -> List<shadow.History> {
+  claim result.map(history => (history.item, history.country)) == @chosen()
+
+  // Each is made with the user's settings, from that item's days there, through the day of --on.
+  claim before shadow.run(_, policy, item, country, inputs) {
+    policy.threshold == @drift
+      and policy.confirm_days == @confirm
+      and policy.rest_days == @rest
+      and last year.inputs(@seed, item, country) returned whole_year
+      and inputs == whole_year.filter(input => @on is not some(last_day) or input.date <= last_day)
+  }
+
   policy = Policy { threshold: @drift, confirm_days: @confirm, rest_days: @rest }
   var repricer = Repricer.new(), histories = List<shadow.History>()
-  for country in Country.all.filter(country => @country is none or @country == country) {
-    for item in Item.all.filter(item => @item is none or @item == item) {
-      inputs =
-        year.inputs(@seed, item, country).filter(input => input.date <= (@on else input.date))
-      histories.push(shadow.run(edit repricer, policy, item, country, inputs))
-    }
+  for (item, country) in @chosen() {
+    inputs = year.inputs(@seed, item, country).filter(input => input.date <= (@on else input.date))
+    histories.push(shadow.run(edit repricer, policy, item, country, inputs))
   }
 
   histories
