@@ -94,13 +94,34 @@ fn Options.listed(self, days: [shadow.Day]) -> List<Difference> {
 
 spec fn Options.asks_about(self, date: time.Date) -> Bool { @on is none or @on == date }
 
+fn Options.print_differences(self, history: shadow.History) {
+  claim every run in @listed(history.days) { was_printed(history, run) }
+  claim Console.print.calls.size == @listed(history.days).size
+
+  for run in @listed(history.days) { Console.print(report.difference_text(history, run)) }
+}
+
+spec fn was_printed(history: shadow.History, run: Difference) -> Bool {
+  any report.difference_text(of, difference) returned text {
+    of == history and difference == run and Console.print(text) called
+  }
+}
+
 fn main() -> u8 {
+  // The differences of every history are printed, for the options that the user gave.
+  claim after cli.read<Options>(_, _, _, _, _) returned options {
+    last Options.histories(options) returned histories
+      and every history in histories { Options.print_differences(options, history) returned _ }
+  }
+
   options = cli.read<Options>("shadow-prices") catch e { return cli.report(e) }
   histories = options.histories()
-  for history in histories {
-    for difference in options.listed(history.days) {
-      Console.print(report.difference_text(history, difference))
+  for at, history in histories {
+    invariant every done in 0..at {
+      Options.print_differences(options, histories[done]) returned _
     }
+
+    options.print_differences(history)
   }
 
   Console.print(summary.text(histories).trim_end())

@@ -82,6 +82,13 @@ fn row(currency: Currency, days: [Day], at: Size) -> List<Text> {
 }
 
 pub fn difference_text(history: History, difference: Difference) -> Text {
+  // Every cause has a row, written from this history in its country's currency.
+  claim before unicode.format_table(rows, _) {
+    every at in difference.causes(history.days) {
+      rows.has(row(history.country.currency, history.days, at))
+    }
+  }
+
   days = history.days
   currency = history.country.currency
   length = (difference.last - difference.first + 1).with_noun("day", "days")
