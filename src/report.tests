@@ -50,3 +50,40 @@ test "all that the seller did on a day is named" {
     == ["seller's price is now $7.00", "promotion ends"]
   expect seller_notes(sale, sale).is_empty()
 }
+
+test "each reason has its own words, beside the day's amounts in its currency" {
+  inputs = [
+    input(1, 98_000_000, 1000),
+    input(2, 100_900_000, 1000),
+    input(3, 95_100_000, 1000),
+    input(4, 101_000_000, 1000),
+    input(5, 103_000_000, 1000),
+    input(6, 103_100_000, 1000),
+    input(7, 115_000_000, 1000),
+    input(8, 115_000_000, 1000),
+    input(9, 106_500_000, 2000),
+    input(10, 106_500_000, 2000, 19),
+    input(11, 120_000_000, 2000, 19),
+    input(12, 120_000_000, 1000, 19),
+    input(13, 120_000_000, 1000),
+  ]
+  var repricer = Repricer.new()
+  policy = Policy { confirm_days: 2, rest_days: 3 }
+  days = shadow.run(edit repricer, policy, :kettle, :jp, inputs).days
+  expect Reason.all.all(reason => days.any(day => day.shelf.reason == reason))
+  expect List.filled_by(days.size, at => row(:jpy, days, at)[1..].join("|")).join("\n") == """
+    980||980|=|980|launched at $10.00
+    1,009|+2.95%|980|=|980|old held; new held (small drift)
+    951|-2.95%|980|=|980|old held; new held (small drift)
+    1,010|+3.06%|980|=|980|old held; new held (drift hasn't lasted)
+    1,030|+5.10%|1,080|≠|980|old followed the rate; new held (rounds to the same price)
+    1,031|+5.20%|1,080|=|1,080|old held; new followed a lasting drift
+    1,150|+11.54%|1,180|≠|1,080|old followed the rate; new held (drift hasn't lasted)
+    1,150|+11.54%|1,180|≠|1,080|old held; new held (changed too recently)
+    2,130||2,180|≠|2,080|seller's price is now $20.00; rounded differently
+    2,130|0.00%|1,680 (was 2,180)|≠|1,680 (was 2,080)|19% off begins; new ignored the drift
+    2,400|+12.67%|1,980 (was 2,380)|≠|1,680 (was 2,080)|old followed the rate; new held (promotion)
+    1,200||980 (was 1,180)|≠|780 (was 2,080)|seller's price is now $10.00; new kept the promotion's rate
+    1,200|+12.67%|1,180|≠|1,080|promotion ends; new ignored the drift
+    """
+}
