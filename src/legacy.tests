@@ -44,3 +44,35 @@ test "the old module follows the rate during a promotion, and makes up a former 
   expect repricer.bicycle("de", 1_000_000, 20) == Tag { price: 79_999, former: 99_999 }
   expect repricer.bicycle("de", 1_100_000, 20) == Tag { price: 87_999, former: 109_999 }
 }
+
+test "the old module has one ending for each currency, and nothing is free" {
+  (currency, price, lowest) = each(
+    ("BRL", 12_290, 90),
+    ("CHF", 12_290, 90),
+    ("EUR", 12_299, 99),
+    ("JPY", 80, 80),
+    ("KWD", 123_250, 250),
+  )
+  var repricer = Repricer.new()
+  expect repricer.publish("kettle", "xx", currency, 12_300, 1_000_000, none).price == price
+  expect repricer.publish("pin", "xx", currency, 1, 1, none).price == lowest
+}
+
+test "the old module remembers each item apart" {
+  var repricer = Repricer.new()
+  expect repricer.bicycle("de", 1_000_000).price == 99_999
+  expect repricer.publish("tandem", "de", "EUR", 100_500, 1_000_000, none).price == 100_499
+}
+
+test "the old module shows a promotion's start and end, however little the price moves" {
+  var repricer = Repricer.new()
+  expect repricer.bicycle("de", 1_000_000) == Tag { price: 99_999 }
+  expect repricer.bicycle("de", 1_250_000, 20) == Tag { price: 99_999, former: 124_999 }
+  expect repricer.bicycle("de", 1_255_000, 20) == Tag { price: 99_999, former: 124_999 }
+  expect repricer.bicycle("de", 1_001_000) == Tag { price: 100_099 }
+}
+
+test "the old module shows no former price if the discount rounds away" {
+  var repricer = Repricer.new()
+  expect repricer.publish("notebook", "de", "EUR", 600, 1_000_000, 1) == Tag { price: 599 }
+}
