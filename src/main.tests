@@ -89,3 +89,45 @@ test "the whole year's headings account for every price that differs" with scena
     expect result.stdout.contains("\n{listed.with_commas()} of 7,764 daily prices differ.")
   })
 }
+
+test "the defaults are those in README.md" with scenarios {
+  with_tool(() => {
+    expect run_command("") == run_command("--seed 1 --drift 3 --confirm 5 --rest 14")
+  })
+}
+
+// A printed table, without the padding that depends on its widest row.
+data Listing { title: Text, first: Text, last: Text, rows: List<Text> }
+
+fn listings(result: CommandResult) -> List<Listing> {
+  var found = List<Listing>()
+  for line in result.stdout.lines() {
+    if line.cut_text(": differs for ") is (title, some(rest)) {
+      [_, _, first, "to", last] = rest.words().list() else panic("a heading ends with its dates")
+      found.push(Listing { title, first, last, rows: [] })
+    } else if line.starts_with("  2027") {
+      found[found.size - 1].rows.push(line.words().list().join(" "))
+    }
+  }
+
+  found
+}
+
+// The day's own row is left out, since a whole year has one only if something changed then.
+fn Listing.cut_off(self, day: Str) -> Listing {
+  Listing { ..self, last: day, rows: @rows.filter(row => row[..10] < day) }
+}
+
+test "a day lists the whole year's runs that cover it, as they stood then" with scenarios {
+  day = each("2027-01-01", "2027-03-01", "2027-07-10", "2027-11-26", "2027-12-01", "2027-12-31")
+  with_tool(() => {
+    covering = listings(run_command("--seed 3")).filter(run => run.first <= day <= run.last)
+    listed = listings(run_command("--seed 3 --on {day}"))
+    expect not listed.is_empty()
+    expect listed.map(run => run.cut_off(day)) == covering.map(run => run.cut_off(day))
+    for run in listed {
+      last_row = run.rows[run.rows.size - 1]
+      expect run.last == day and last_row.starts_with(day) and last_row.contains("≠")
+    }
+  })
+}
