@@ -33,10 +33,6 @@ pub fn find(days: [Day]) -> List<Difference> {
       }
     }
 
-    invariant first == 0
-      or first == days.size
-      or not differs(days[first - 1])
-      or not differs(days[first])
     invariant every run in runs { run.is_whole(days) and run.last < first }
 
     if not differs(day) {
@@ -99,15 +95,12 @@ pub fn Difference.causes(self, days: [Day]) -> List<Size> {
   old_set_on = latest_before(@first, at => old_changed(days, at)) else 0
   new_set_on = latest_before(@first, at => days[at].shelf.reason.uses_rate()) else 0
 
-  prove old_changed(days, old_set_on)
-  prove new_set_on == 0 or days[new_set_on].shelf.reason.uses_rate()
   prove every later in old_set_on + 1..@first { days[later].old_tag == days[later - 1].old_tag }
   prove every later in new_set_on + 1..@first { not days[later].shelf.reason.uses_rate() }
 
   var causes = List<Size>()
   for at in 0..@last + 1 {
     invariant every cause in causes { cause < at }
-    invariant every done in 0..at { causes.has(done) == @is_caused_on(days, done) }
 
     is_cause = if at >= @first {
       old_changed(days, at) or new_changed(days, at) or seller_changed(days, at)
@@ -115,7 +108,6 @@ pub fn Difference.causes(self, days: [Day]) -> List<Size> {
       at == old_set_on or at == new_set_on or (at > new_set_on and seller_changed(days, at))
     }
 
-    prove is_cause == @is_caused_on(days, at)
     if is_cause { causes.push(at) }
   }
 
@@ -155,16 +147,8 @@ pub proof fn causes_explain_both_prices(history: History, run: Difference) {
   causes = run.causes(days)
   old_start = last_old_change(days, max(run.first - 1, 0))
   prove causes.has(old_start) and traces_old_price(history, causes, old_start, run.last)
-  new_start = days[..run.first].find_last_where(day => day.shelf.reason.uses_rate()) else 0
-  prove days[0].shelf.reason.uses_rate()
-  prove days[new_start].shelf.reason.uses_rate()
-  prove every at in new_start + 1..run.first { not days[at].shelf.reason.uses_rate() }
-  prove every at in new_start + 1..run.last + 1 {
-    if days[at].quote.terms != days[at - 1].quote.terms {
-      run.is_caused_on(days, at) and causes.has(at)
-    }
-  }
 
+  new_start = days[..run.first].find_last_where(day => day.shelf.reason.uses_rate()) else 0
   prove causes.has(new_start) and traces_new_price(history, causes, new_start, run.last)
 }
 

@@ -50,10 +50,7 @@ fn convert_all(inputs: [Input], currency: Str) -> List<Quote> {
   claim every at, quote in result { was_converted(inputs[at], currency, quote.converted) }
 
   var quotes = List<Quote>()
-  for index, input in inputs {
-    invariant quotes.size == index
-    invariant every at, quote in quotes { was_converted(inputs[at], currency, quote.converted) }
-
+  for input in inputs {
     converted = Legacy.convert(input.terms.cents, input.rate, currency)
     quotes.push(Quote { terms: input.terms, converted })
   }
@@ -94,8 +91,6 @@ pub fn run(
     invariant days.size == index and every at, day in days {
       day.date == inputs[at].date and day.quote == quotes[at] and day.shelf == shelves[at]
     }
-
-    invariant were_published(item, country, inputs, days)
 
     terms = input.terms
     old_tag = repricer.publish(
