@@ -87,3 +87,8 @@ test "each reason has its own words, beside the day's amounts in its currency" {
     1,200|+12.67%|1,180|≠|1,080|promotion ends; new ignored the drift
     """
 }
+
+test "rounding is blamed whichever side comes out higher" {
+  rate = each(104_000, 106_000)  // These give 9.99 and 10.99, against the new 10.49.
+  expect listed([input(1, rate)]).ends_with("10.49  launched at $100.00; rounded differently\n")
+}
