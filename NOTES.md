@@ -10,6 +10,9 @@
 - **How recent must a former price be?** The spec asks only that it was really offered. It's the
   last price that the shelf had outside a promotion, however briefly. Some countries ask for more,
   such as the lowest price of the last 30 days.
+- **How far back do the changes that led to a difference go?** To the ones that set the prices which
+  last agreed: the old side's last change, and the new side's last use of the rate. Older changes
+  affected when those came, but aren't listed.
 
 ## Rules that must always hold
 1. Every price is a whole, positive number of the currency's smallest unit, with an ending that its
@@ -21,6 +24,7 @@
    enough, and the price has rested since its last change.
 5. Prices don't get stuck: a drift that has earned a change gets it.
 6. The report leaves out no day on which the two prices differ, and no change that led to it.
+7. The reason that the report gives for changing or holding a new price is the true one.
 
 ## Other rules
 - A price differs if either the price or its "was" does.

@@ -53,23 +53,43 @@ It exits with 0 whether or not prices differ, and with 2 for a bad option.
 The rules are in src/repricing.stet, the year in src/year.stet, and the old module in legacy/repricing.py.
 
 ## What's proved
-These hold for the new prices, for any settings and any converted amounts:
-- Every price is a whole, positive number of the smallest unit, with one of the endings given for it.
-- While a promotion runs and the seller changes nothing, neither the price nor the "was" changes. A
-  seller's cut during one never raises the price.
-- A promotion gives at least its discount off the regular price, unless no allowed price is that low.
-- A "was" price is higher than today's, and was the price on an earlier day with no promotion.
+These hold for any settings, any days and any answers from Python. They're about calls that return:
+it isn't proved that the program never panics.
+
+**The spec's three rules,** for the new prices of every item and country that's listed or counted:
+- Every price is a whole, positive number of the smallest unit, with one of its country's endings above.
+- While a promotion runs and the seller changes nothing, neither the price nor the "was" changes.
+- A "was" price is higher than today's, and was that item's price in that country on an earlier day.
+
+**The new rules:**
+- The "was" is the price on the last day with no promotion. It's shown exactly when that's higher.
+- The regular price has the nearest ending, and the lower one in a tie.
+- A sale price is the highest allowed one that gives the discount, or the lowest of all if none does.
+  A seller's cut during a promotion never raises it, if the discount stays the same.
 - On a day with no promotion and no change by the seller, the price goes to the nearest ending if the
   drift was large enough, lasted, and the price had rested. Otherwise it holds.
+- Each day's reason is true. For a price that held, it's the first of these that applies: a promotion,
+  a small drift, a drift that hasn't lasted, too recent a change, and rounding to the same price.
 
-For the listing, it's proved that the runs hold every day on which the two sides differ and no other,
-and that a run's causes include every change of either price within it.
+**The listing:**
+- Each chosen item is run once in each chosen country, with your settings, on its own days up to `--on`.
+  The converted amounts and the old prices are Python's answers for those days, that item and that country.
+- Every day on which the two sides differ is in a run that's printed. A run has no other days, and is
+  never split. With `--on`, the runs that are printed are exactly those that differ on that day.
+- A run's table has a row for every change within it, by either side or by the seller. From before it,
+  it has the old price's last change, the last day that the new one was set from the rate, and all that
+  the seller has done since. Neither price moves between its own starting row and the run's end
+  without a row.
+
+The proofs stop at the text: what's written in a row or a heading, and how rows become a table.
 
 ## What's only tested
-All of the Python, including conversion; each country's endings; the made-up year; giving each side
-the right item's and country's days; that a "was" is shown when it should be; which changes from
-before a run are listed; the options, the wording and the totals. A year of new prices is compared
-with a separate, plain model.
+- All of the Python, including conversion, and the made-up year.
+- Reading the options, and their defaults.
+- The text, including the words for each reason and the printed drift, and the totals.
+- That `--on` shows the same prices and earlier rows as the whole year does.
+
+A year of new prices is also compared with a separate, plain model.
 
 At run time, Python's answers are checked to be whole numbers in range, and the totals count each
 side's breaches of the spec's three rules. Python runs in a sandbox, without your files or the network.
