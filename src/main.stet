@@ -109,6 +109,7 @@ spec fn was_printed(history: shadow.History, run: Difference) -> Bool {
 
 fn main() -> u8 {
   // The differences of every history are printed, for the options that the user gave.
+  claim cli.read<Options>(_, _, _, _, _) called
   claim after cli.read<Options>(_, _, _, _, _) returned options {
     last Options.histories(options) returned histories
       and every history in histories { Options.print_differences(options, history) returned _ }
