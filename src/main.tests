@@ -119,15 +119,19 @@ fn Listing.cut_off(self, day: Str) -> Listing {
 }
 
 test "a day lists the whole year's runs that cover it, as they stood then" with scenarios {
-  day = each("2027-01-01", "2027-03-01", "2027-07-10", "2027-11-26", "2027-12-01", "2027-12-31")
+  set_time_limit(120s)
+  days = ["2027-01-01", "2027-03-01", "2027-07-10", "2027-11-26", "2027-12-01", "2027-12-31"]
   with_tool(() => {
-    covering = listings(run_command("--seed 3")).filter(run => run.first <= day <= run.last)
-    listed = listings(run_command("--seed 3 --on {day}"))
-    expect not listed.is_empty()
-    expect listed.map(run => run.cut_off(day)) == covering.map(run => run.cut_off(day))
-    for run in listed {
-      last_row = run.rows[run.rows.size - 1]
-      expect run.last == day and last_row.starts_with(day) and last_row.contains("≠")
+    whole_year = listings(run_command("--seed 3"))
+    for day in days {
+      covering = whole_year.filter(run => run.first <= day <= run.last)
+      listed = listings(run_command("--seed 3 --on {day}"))
+      expect not listed.is_empty()
+      expect listed.map(run => run.cut_off(day)) == covering.map(run => run.cut_off(day))
+      for run in listed {
+        last_row = run.rows[run.rows.size - 1]
+        expect run.last == day and last_row.starts_with(day) and last_row.contains("≠")
+      }
     }
   })
 }
