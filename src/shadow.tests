@@ -16,6 +16,19 @@ test "both sides get the same days, and the new one uses Python's conversion" {
   expect run(edit repricer, Policy {}, :kettle, :fi, inputs).days[0].shelf.tag.price == 4990
 }
 
+test "a seller's cut in a promotion costs what Python makes of it at the frozen rate" {
+  var repricer = Repricer.new()
+  cut = Terms { cents: 13_900 }
+  inputs = [
+    Input { date: year.date(1, 1), terms: Terms { cents: 14_900 }, rate: 944_200 },
+    Input { date: year.date(1, 2), terms: Terms { ..cut, percent_off: 20 }, rate: 990_000 },
+    Input { date: year.date(1, 3), terms: cut, rate: 990_000 },
+  ]
+  days = run(edit repricer, Policy {}, :headphones, :de, inputs).days
+  expect Legacy.convert(13_900, 944_200, "EUR") == 13_124
+  expect days.map(day => day.shelf.tag.price) == [14_049, 10_449, 13_099]
+}
+
 // A model of the new rules, written from README.md's words. It keeps running counts where the code
 // looks back, and finds endings by trying one written price after another.
 table written_endings(country: Country) -> Str {
