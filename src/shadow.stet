@@ -82,6 +82,20 @@ pub fn run(
 
   claim were_published(item, country, inputs, result.days)
 
+  // **Python converts.** Every new price is set from Python's answer for that day's dollar price,
+  // at the rate that the new side last used.
+  claim every at, day in result.days {
+    every set_on in 0..at + 1 {
+      if is_last_use_of_rate(result.days, set_on, at) {
+        was_converted(
+          Input { ..inputs[at], rate: inputs[set_on].rate },
+          country.currency.code,
+          day.shelf.anchor,
+        )
+      }
+    }
+  }
+
   currency = country.currency.code
   quotes = convert_all(inputs, currency)
   shelves = policy.shelves(country.endings(), quotes)
@@ -100,6 +114,11 @@ pub fn run(
   }
 
   History { item, country, days }
+}
+
+spec fn is_last_use_of_rate(days: [Day], at: Int, today: Int) -> Bool {
+  days[at].shelf.reason.uses_rate()
+    and every later in at + 1..today + 1 { not days[later].shelf.reason.uses_rate() }
 }
 
 spec fn was_converted(input: Input, currency: Str, amount: Int) -> Bool {
