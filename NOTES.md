@@ -5,8 +5,8 @@
   old module is what's being replaced, so its prices are shown as it gave them, and the days on which
   it broke a rule are counted.
 - **May a seller change a price during a promotion?** The spec freezes only rate movements, so yes.
-  The change is applied at the frozen rate, by scaling Python's earlier conversion. At that day's
-  rate, a seller's cut could raise the price.
+  Python converts the new dollar price at the frozen rate. At that day's rate, a seller's cut could
+  raise the price.
 - **How recent must a former price be?** The spec asks only that it was really offered. It's the
   last price that the shelf had outside a promotion, however briefly. Some countries ask for more,
   such as the lowest price of the last 30 days.

@@ -63,9 +63,11 @@ it isn't proved that the program never panics.
 
 **The new rules:**
 - The "was" is the price on the last day with no promotion. It's shown exactly when that's higher.
-- The regular price has the nearest ending, and the lower one in a tie.
+- The regular price is Python's conversion of the day's dollar price, at the rate that was last used,
+  taken to the nearest ending. A tie goes to the lower one.
 - A sale price is the highest allowed one that gives the discount, or the lowest of all if none does.
-  A seller's cut during a promotion never raises it, if the discount stays the same.
+  A seller's cut during a promotion never raises it, if the discount stays the same. That rests on a
+  check at every cut, which panics if Python converts fewer dollars to more at the same rate.
 - On a day with no promotion and no change by the seller, the price goes to the nearest ending if the
   drift was large enough, lasted, and the price had rested. Otherwise it holds.
 - Each day's reason is true. For a price that held, it's the first of these that applies: a promotion,

@@ -5,13 +5,14 @@ import ./year
 fn day_of(old_price: Price, new_price: Price, reason: Reason = :small_drift) -> Day {
   Day {
     date: year.date(1, 1),
-    quote: Quote { terms: Terms { cents: 100 }, converted: 100 },
+    quote: Quote { terms: Terms { cents: 100 }, rate: 1_000_000, converted: 100 },
     old_tag: Tag { price: old_price },
     shelf: Shelf {
       tag: Tag { price: new_price },
       reason,
       regular: new_price,
       anchor: 100,
+      rate: 1_000_000,
       last_offered: none,
       changed_on: 0,
     },
@@ -53,7 +54,7 @@ test "the causes are each side's last earlier change, and every change since" {
 }
 
 test "the causes reach back past a promotion to the day that set the price" {
-  on_sale = Quote { terms: Terms { cents: 100, percent_off: 20 }, converted: 100 }
+  on_sale = Quote { terms: Terms { cents: 100, percent_off: 20 }, rate: 1_000_000, converted: 100 }
   days = [
     day_of(9, 9, :launched),
     Day { ..day_of(7, 7, :promotion_changed), quote: on_sale },
@@ -64,7 +65,11 @@ test "the causes reach back past a promotion to the day that set the price" {
 }
 
 test "a seller's change is a cause even if no price moved" {
-  unseen = Day { ..day_of(1, 2), quote: Quote { terms: Terms { cents: 101 }, converted: 101 } }
+  unseen = Day {
+    ..day_of(1, 2),
+    quote: Quote { terms: Terms { cents: 101 }, rate: 1_000_000, converted: 101 },
+  }
+
   days = [day_of(1, 2), day_of(1, 2), unseen]
   expect find(days).map(run => run.causes(days)) == [[0, 2]]
 }

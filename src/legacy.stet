@@ -19,3 +19,9 @@ pub port Legacy {
     percent_off: PercentOff?,
   ) -> Tag
 }
+
+pub spec fn was_converted(cents: Cents, rate: Rate, currency: Str, amount: Int) -> Bool {
+  any Legacy.convert(asked_cents, asked_rate, code) returned answer {
+    asked_cents == cents and asked_rate == rate and code == currency and answer == amount
+  }
+}

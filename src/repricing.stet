@@ -1,7 +1,8 @@
-// The new decision to reprice, for one item in one country. It takes amounts that Python has
-// already converted, and counts days from the item's launch.
+// The new decision to reprice, for one item in one country. It leaves all conversion to Python, and
+// counts days from the item's launch.
 import ./endings { Endings }
-import ./money { Amount, Cents, PercentOff, Price, Tag }
+import ./legacy { Legacy }
+import ./money { Amount, Cents, PercentOff, Price, Rate, Tag }
 
 pub type Percent = Decimal(2)
 pub type Threshold = Percent where 0 <= it <= 100
@@ -21,7 +22,7 @@ pub data Policy {
 pub data Terms { cents: Cents, percent_off: PercentOff? = none }
 
 // One day's terms, and the seller's price converted at that day's rate.
-pub data Quote { terms: Terms, converted: Amount }
+pub data Quote { terms: Terms, rate: Rate, converted: Amount }
 
 pub type Reason =
   | launched
@@ -47,6 +48,8 @@ pub data Shelf {
   // The converted amount that `regular` was set from. Drift is measured from here and not from the
   // price, so that rounding to an ending never counts as drift.
   anchor: Amount,
+  // The rate that `anchor` was converted at, which a promotion freezes.
+  rate: Rate,
   // The latest price outside a promotion. It isn't always `regular`, which no shopper has seen if
   // it was set during a promotion.
   last_offered: Price?,
@@ -126,12 +129,14 @@ fn sale_price(endings: Endings, regular: Price, percent_off: PercentOff) -> Pric
   endings.round_down(regular * (100 - percent_off) / 100)
 }
 
-// Applies a seller's change at the rate that the anchor was converted at. At today's rate, a cut in
-// the middle of a promotion could raise the price.
-fn rescaled(anchor: Amount, from: Cents, to: Cents) -> Amount {
-  claim is_rescaled(result, anchor, from, to)
+// Converts the seller's price at the anchor's rate, as it goes `from` yesterday's `to` today's. At
+// today's rate, a cut in the middle of a promotion could raise the price.
+fn Shelf.at_held_rate(self, currency: Str, from: Cents, to: Cents) -> Amount {
+  if to == from { return @anchor }
 
-  Amount(anchor.mul_div(to, from, :half_up) else panic("no rate converts a price to so much"))
+  amount = Legacy.convert(to, @rate, currency)
+  if to < from and amount > @anchor { panic("at one rate, fewer dollars never convert to more") }
+  amount
 }
 
 fn tag_for(endings: Endings, terms: Terms, regular: Price, last_offered: Price?) -> Tag {
@@ -147,21 +152,28 @@ fn launch(endings: Endings, quote: Quote) -> Shelf {
     reason: :launched,
     regular,
     anchor: quote.converted,
+    rate: quote.rate,
     last_offered: if quote.terms.percent_off is none { regular } else { none },
     changed_on: 0,
   }
 }
 
-fn Policy.next_shelf(self, endings: Endings, yesterday: Shelf, quotes: [Quote]) -> Shelf {
+// `held` is today's dollar price, converted at the rate of yesterday's shelf.
+fn Policy.next_shelf(
+  self,
+  endings: Endings,
+  yesterday: Shelf,
+  quotes: [Quote],
+  held: Amount,
+) -> Shelf {
   require quotes.size >= 2
 
   today = quotes.size - 1
   quote = quotes[today]
-  var shelf = Shelf { ..yesterday, reason: @reason(endings, yesterday, quotes) }
+  var shelf = Shelf { ..yesterday, reason: @reason(endings, yesterday, quotes), anchor: held }
   if shelf.reason.uses_rate() {
     shelf.anchor = quote.converted
-  } else if shelf.reason == :new_dollar_price_in_promotion {
-    shelf.anchor = rescaled(yesterday.anchor, quotes[today - 1].terms.cents, quote.terms.cents)
+    shelf.rate = quote.rate
   }
 
   shelf.regular = endings.nearest(shelf.anchor)
@@ -175,7 +187,7 @@ fn Policy.next_shelf(self, endings: Endings, yesterday: Shelf, quotes: [Quote]) 
 }
 
 // Returns the shelf on each day, given the quote for each day.
-pub fn Policy.shelves(self, endings: Endings, quotes: [Quote]) -> List<Shelf> {
+pub fn Policy.shelves(self, endings: Endings, currency: Str, quotes: [Quote]) -> List<Shelf> {
   claim result.size == quotes.size
 
   // **Tidy.** Every price has an allowed ending.
@@ -228,6 +240,9 @@ pub fn Policy.shelves(self, endings: Endings, quotes: [Quote]) -> List<Shelf> {
     shelf.regular == endings.nearest(shelf.anchor) and is_anchored(quotes, result, day)
   }
 
+  // That amount is Python's conversion of the day's dollar price, at the rate that was last used.
+  claim every day in 0..result.size { is_converted_by_python(currency, quotes, result, day) }
+
   // **Explained.** The reason that's given for each day is the true one.
   claim every day, shelf in result { @is_true_reason(shelf.reason, endings, quotes, result, day) }
 
@@ -246,6 +261,7 @@ pub fn Policy.shelves(self, endings: Endings, quotes: [Quote]) -> List<Shelf> {
       shelf.regular == endings.nearest(shelf.anchor) and is_anchored(quotes, shelves, day)
     }
 
+    invariant every day in 0..today { is_converted_by_python(currency, quotes, shelves, day) }
     invariant every shelf in shelves { endings.allows(shelf.tag.price) }
     invariant every day in 1..today {
       if is_ordinary(quotes, day) {
@@ -277,7 +293,9 @@ pub fn Policy.shelves(self, endings: Endings, quotes: [Quote]) -> List<Shelf> {
     shelf = if today == 0 {
       launch(endings, quote)
     } else {
-      @next_shelf(endings, shelves[today - 1], quotes[..today + 1])
+      yesterday = shelves[today - 1]
+      held = yesterday.at_held_rate(currency, quotes[today - 1].terms.cents, quote.terms.cents)
+      @next_shelf(endings, yesterday, quotes[..today + 1], held)
     }
 
     prove if today > 0 {
@@ -288,12 +306,6 @@ pub fn Policy.shelves(self, endings: Endings, quotes: [Quote]) -> List<Shelf> {
     prove if today > 0 and is_cut_in_promotion(quotes, today) {
       shelf.tag.price <= shelves[today - 1].tag.price
     } by {
-      cut_lowers_anchor(
-        shelf.anchor,
-        shelves[today - 1].anchor,
-        quotes[today - 1].terms.cents,
-        quote.terms.cents,
-      )
       nearest_keeps_order(endings, shelf.anchor, shelves[today - 1].anchor)
       if quote.terms.percent_off is some(percent_off) {
         sale_keeps_order(endings, shelf.regular, shelves[today - 1].regular, percent_off)
@@ -302,6 +314,11 @@ pub fn Policy.shelves(self, endings: Endings, quotes: [Quote]) -> List<Shelf> {
 
     spec before = shelves
     shelves.push(shelf)
+    prove is_anchored(quotes, shelves, today)
+    prove every day in 0..today {
+      is_anchored(quotes, shelves, day) == is_anchored(quotes, before, day)
+    }
+
     prove every day in 1..today + 1 { @has_rested(shelves, day) == @has_rested(before, day) }
   }
 
@@ -420,34 +437,38 @@ spec fn is_last_change(day: Int, shelves: [Shelf]) -> Bool {
 }
 
 spec fn is_anchored(quotes: [Quote], shelves: [Shelf], day: Int) -> Bool {
-  anchor = shelves[day].anchor
+  shelf = shelves[day]
   quote = quotes[day]
-  if day == 0 { return anchor == quote.converted }
+  is_fresh = shelf.anchor == quote.converted and shelf.rate == quote.rate
+  if day == 0 { return is_fresh }
 
-  earlier = shelves[day - 1].anchor
-  earlier_cents = quotes[day - 1].terms.cents
-  if quote.terms.cents == earlier_cents {
-    anchor
-      == if is_ordinary(quotes, day) and is_change(shelves, day) {
-        quote.converted
-      } else {
-        earlier
-      }
-  } else if quote.terms.percent_off is none {
-    anchor == quote.converted
+  earlier = shelves[day - 1]
+  if quote.terms.cents != quotes[day - 1].terms.cents {
+    if quote.terms.percent_off is none { is_fresh } else { shelf.rate == earlier.rate }
+  } else if is_ordinary(quotes, day) and is_change(shelves, day) {
+    is_fresh
   } else {
-    is_rescaled(anchor, earlier, earlier_cents, quote.terms.cents)
+    shelf.anchor == earlier.anchor and shelf.rate == earlier.rate
   }
 }
 
-// Is `amount` equal to `anchor * to / from`, with a half rounded up?
-spec fn is_rescaled(amount: Int, anchor: Int, from: Int, to: Int) -> Bool {
-  2 * amount * from <= 2 * anchor * to + from < 2 * (amount + 1) * from
+// The anchor is either the quote from the day that its rate was taken, or a later conversion.
+spec fn is_converted_by_python(currency: Str, quotes: [Quote], shelves: [Shelf], day: Int) -> Bool {
+  shelf = shelves[day]
+  cents = quotes[day].terms.cents
+  every set_on in 0..day + 1 {
+    if is_last_use_of_rate(shelves, set_on, day) {
+      quote = quotes[set_on]
+      is_quoted = quote.terms.cents == cents and quote.converted == shelf.anchor
+      shelf.rate == quote.rate
+        and (is_quoted or legacy.was_converted(cents, quote.rate, currency, shelf.anchor))
+    }
+  }
 }
 
-proof fn cut_lowers_anchor(amount: Amount, anchor: Amount, from: Cents, to: Cents) {
-  require to < from, is_rescaled(amount, anchor, from, to)
-  claim amount <= anchor
+pub spec fn is_last_use_of_rate(shelves: [Shelf], day: Int, today: Int) -> Bool {
+  shelves[day].reason.uses_rate()
+    and every later in day + 1..today + 1 { not shelves[later].reason.uses_rate() }
 }
 
 proof fn nearest_keeps_order(endings: Endings, low: Amount, high: Amount) {

@@ -2,11 +2,11 @@ const euros = Endings { step: 100, remainders: [49, 99] }
 const eager = Policy { threshold: 3, confirm_days: 1, rest_days: 1 }
 
 fn quote(converted: Amount, cents: Cents = 1000) -> Quote {
-  Quote { terms: Terms { cents }, converted }
+  Quote { terms: Terms { cents }, rate: converted * 1_000_000 / cents, converted }
 }
 
 fn Policy.follow(self, amounts: [Amount]) -> List<Shelf> {
-  @shelves(euros, amounts.map(amount => quote(amount)))
+  @shelves(euros, "EUR", amounts.map(amount => quote(amount)))
 }
 
 fn prices(shelves: [Shelf]) -> List<Int> { shelves.map(shelf => Int(shelf.tag.price)) }
@@ -48,16 +48,16 @@ test "a drift that rounds to the same price goes on adding up" {
 }
 
 test "a seller's new price doesn't wait" {
-  shelves = Policy {}.shelves(euros, [quote(10_000), quote(10_100, cents: 1010)])
+  shelves = Policy {}.shelves(euros, "EUR", [quote(10_000), quote(10_100, cents: 1010)])
   expect prices(shelves) == [9999, 10_099]
 }
 
 fn sale(converted: Amount, percent_off: PercentOff, cents: Cents = 1000) -> Quote {
-  Quote { terms: Terms { cents, percent_off }, converted }
+  Quote { ..quote(converted, cents), terms: Terms { cents, percent_off } }
 }
 
 fn Policy.tags(self, quotes: [Quote]) -> List<Tag> {
-  @shelves(euros, quotes).map(shelf => shelf.tag)
+  @shelves(euros, "EUR", quotes).map(shelf => shelf.tag)
 }
 
 test "a promotion ignores the rate from its first day, and ends at the former price" {
@@ -105,6 +105,6 @@ test "a seller's cut in a promotion lowers the price, even after a devaluation" 
 test "days at the seller's earlier price don't confirm a drift" {
   after = quote(9500, cents: 900)
   quotes = [quote(10_000), sale(10_000, 20), sale(9500, 20, cents: 900), after, after, after]
-  expect prices(Policy { ..eager, confirm_days: 4 }.shelves(euros, quotes))[3..]
+  expect prices(Policy { ..eager, confirm_days: 4 }.shelves(euros, "EUR", quotes))[3..]
     == [8999, 8999, 9499]
 }

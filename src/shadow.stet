@@ -1,6 +1,6 @@
 // Feeds the same days to the old module and to the new rules.
 import time { Date }
-import ./legacy { Legacy, Repricer }
+import ./legacy { Legacy, Repricer, was_converted }
 import ./markets { Country }
 import ./money { Tag }
 import ./repricing { Policy, Quote, Shelf }
@@ -46,13 +46,18 @@ pub type History {
   }
 
 fn convert_all(inputs: [Input], currency: Str) -> List<Quote> {
-  claim result.size == inputs.size and every at, quote in result { quote.terms == inputs[at].terms }
-  claim every at, quote in result { was_converted(inputs[at], currency, quote.converted) }
+  claim result.size == inputs.size and every at, quote in result {
+    quote.terms == inputs[at].terms and quote.rate == inputs[at].rate
+  }
+
+  claim every quote in result {
+    was_converted(quote.terms.cents, quote.rate, currency, quote.converted)
+  }
 
   var quotes = List<Quote>()
   for input in inputs {
     converted = Legacy.convert(input.terms.cents, input.rate, currency)
-    quotes.push(Quote { terms: input.terms, converted })
+    quotes.push(Quote { terms: input.terms, rate: input.rate, converted })
   }
 
   quotes
@@ -68,16 +73,28 @@ pub fn run(
 ) -> History {
   claim result.item == item and result.country == country
   claim result.days.size == inputs.size and every at, day in result.days {
-    day.date == inputs[at].date and day.quote.terms == inputs[at].terms
+    day.date == inputs[at].date
+      and day.quote.terms == inputs[at].terms
+      and day.quote.rate == inputs[at].rate
   }
 
   // So all that's claimed of `shelves` holds for the history, with this country's endings.
-  claim result.days.map(day => day.shelf)
-    == policy.shelves(country.endings(), result.days.map(day => day.quote))
+  claim any Policy.shelves(used, endings, code, quotes) returned shelves {
+    used == policy
+      and endings == country.endings()
+      and code == country.currency.code
+      and quotes == result.days.map(day => day.quote)
+      and shelves == result.days.map(day => day.shelf)
+  }
 
   // Each day shows Python's answers for that day, item and country.
   claim every at, day in result.days {
-    was_converted(inputs[at], country.currency.code, day.quote.converted)
+    was_converted(
+      inputs[at].terms.cents,
+      inputs[at].rate,
+      country.currency.code,
+      day.quote.converted,
+    )
   }
 
   claim were_published(item, country, inputs, result.days)
@@ -86,9 +103,10 @@ pub fn run(
   // at the rate that the new side last used.
   claim every at, day in result.days {
     every set_on in 0..at + 1 {
-      if is_last_use_of_rate(result.days, set_on, at) {
+      if repricing.is_last_use_of_rate(result.days.map(each_day => each_day.shelf), set_on, at) {
         was_converted(
-          Input { ..inputs[at], rate: inputs[set_on].rate },
+          inputs[at].terms.cents,
+          inputs[set_on].rate,
           country.currency.code,
           day.shelf.anchor,
         )
@@ -98,7 +116,7 @@ pub fn run(
 
   currency = country.currency.code
   quotes = convert_all(inputs, currency)
-  shelves = policy.shelves(country.endings(), quotes)
+  shelves = policy.shelves(country.endings(), currency, quotes)
 
   var days = List<Day>()
   for index, input in inputs {
@@ -114,17 +132,6 @@ pub fn run(
   }
 
   History { item, country, days }
-}
-
-spec fn is_last_use_of_rate(days: [Day], at: Int, today: Int) -> Bool {
-  days[at].shelf.reason.uses_rate()
-    and every later in at + 1..today + 1 { not days[later].shelf.reason.uses_rate() }
-}
-
-spec fn was_converted(input: Input, currency: Str, amount: Int) -> Bool {
-  any Legacy.convert(cents, rate, code) returned answer {
-    cents == input.terms.cents and rate == input.rate and code == currency and answer == amount
-  }
 }
 
 // The old module remembers what it's told, so it has to get each day once, and in order.

@@ -58,18 +58,14 @@ fn nearest_right(country: Country, amount: Int) -> Int {
 }
 
 fn model_tags(policy: Policy, country: Country, quotes: [Quote]) -> List<Tag> {
-  var tags = List<Tag>(), anchor = 0, regular = 0, offered = 0, days_up = 0, days_down = 0, age = 0
+  var tags = List<Tag>(), rate = 0, anchor = 0, regular = 0, offered = 0
+  var days_up = 0, days_down = 0, age = 0
   for index, quote in quotes {
     age += 1
     is_sellers = index == 0 or quote.terms.cents != quotes[index - 1].terms.cents
     if is_sellers {
-      if index > 0 and quote.terms.percent_off is not none {
-        before = quotes[index - 1].terms.cents
-        anchor = (2 * anchor * quote.terms.cents + before) / (2 * before)
-      } else {
-        anchor = quote.converted
-      }
-
+      if index == 0 or quote.terms.percent_off is none { rate = quote.rate }
+      anchor = Legacy.convert(quote.terms.cents, rate, country.currency.code)
       days_up = 0
       days_down = 0
     }
@@ -86,6 +82,7 @@ fn model_tags(policy: Policy, country: Country, quotes: [Quote]) -> List<Tag> {
       and age >= policy.rest_days
       and nearest_right(country, quote.converted) != regular
     if is_earned {
+      rate = quote.rate
       anchor = quote.converted
       days_up = 0
       days_down = 0
