@@ -92,3 +92,9 @@ test "rounding is blamed whichever side comes out higher" {
   rate = each(104_000, 106_000)  // These give 9.99 and 10.99, against the new 10.49.
   expect listed([input(1, rate)]).ends_with("10.49  launched at $100.00; rounded differently\n")
 }
+
+test "a discount that's rounded differently isn't blamed on the drift" {
+  rate = each(920_000, 930_000)  // The first hasn't drifted at all, and both give 5.99.
+  expect listed([input(1, 920_000, 650), input(2, rate, 650, 20)])
+    .ends_with("4.99 (was 5.99)  ≠  4.49 (was 5.99)  20% off begins; rounded differently\n")
+}
