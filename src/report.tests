@@ -1,4 +1,5 @@
 import ./legacy { Repricer }
+import ./markets
 import ./money { Cents, PercentOff, Rate }
 import ./repricing { Policy }
 import ./year { Input }
@@ -97,4 +98,28 @@ test "a discount that's rounded differently isn't blamed on the drift" {
   rate = each(920_000, 930_000)  // The first hasn't drifted at all, and both give 5.99.
   expect listed([input(1, 920_000, 650), input(2, rate, 650, 20)])
     .ends_with("4.99 (was 5.99)  ≠  4.49 (was 5.99)  20% off begins; rounded differently\n")
+}
+
+// To find out whether the drift mattered, this replays the day with a rate that has never moved.
+test "a promotion's start or end blames the drift if it mattered, and else the rounding" (
+  seed: Int,
+  policy: Policy,
+  item: year.Item,
+  country: markets.Country,
+) {
+  var repricer = Repricer.new()
+  inputs = year.inputs(seed, item, country)
+  days = shadow.run(edit repricer, policy, item, country, inputs).days
+  for at, day in days {
+    if day.shelf.reason != :promotion_changed { continue }
+
+    var fresh = Repricer.new()
+    steady = [Input { ..inputs[at - 1], rate: inputs[at].rate }, inputs[at]]
+    replayed = shadow.run(edit fresh, policy, item, country, steady).days[1]
+    drift_mattered = replayed.shelf.tag != day.shelf.tag
+
+    written = row(country.currency, days, at).join(" ")
+    expect written.contains("drift") == drift_mattered
+    expect written.contains("rounded") == (written.contains("≠") and not drift_mattered)
+  }
 }
