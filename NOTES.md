@@ -28,6 +28,8 @@
 
 ## Other rules
 - A price differs if either the price or its "was" does.
+- When a promotion starts or ends, the report names the drift only if that day's rate would give
+  another regular price. Otherwise it puts a difference down to rounding.
 - An amount halfway between two endings goes to the lower one.
 - A drift exactly at the threshold counts. The drift that's printed is rounded toward zero.
 - A launch, and a promotion's start or end, restart the rest like any other change of price. So a

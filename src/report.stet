@@ -1,6 +1,7 @@
 // Writes each difference as a table of the changes that led to it.
 import unicode
 import ./differences { Difference }
+import ./markets { Country }
 import ./money { Currency, Tag }
 import ./repricing { Percent, Reason, Terms }
 import ./shadow { Day, History }
@@ -41,34 +42,50 @@ fn seller_notes(before: Terms?, terms: Terms) -> List<Text> {
   notes
 }
 
-table new_side_note(reason: Reason) -> Str? {
-  :launched or :new_dollar_price => none
-  :new_dollar_price_in_promotion => "new kept the promotion's rate"
-  :promotion_changed             => "new ignored the drift"
-  :drift_earned                  => "new followed a lasting drift"
-  :frozen                        => "new held (promotion)"
-  :small_drift                   => "new held (small drift)"
-  :unconfirmed                   => "new held (drift hasn't lasted)"
-  :resting                       => "new held (changed too recently)"
-  :same_ending                   => "new held (rounds to the same price)"
+// `is_current` says that today's rate would give the same regular price as the one on the shelf.
+table new_side_note(reason: Reason, is_current: Bool) -> Str? {
+  :launched or :new_dollar_price | _     => none
+  :new_dollar_price_in_promotion | _     => "new kept the promotion's rate"
+  :promotion_changed             | true  => none
+  :promotion_changed             | false => "new ignored the drift"
+  :drift_earned                  | _     => "new followed a lasting drift"
+  :frozen                        | _     => "new held (promotion)"
+  :small_drift                   | _     => "new held (small drift)"
+  :unconfirmed                   | _     => "new held (drift hasn't lasted)"
+  :resting                       | _     => "new held (changed too recently)"
+  :same_ending                   | _     => "new held (rounds to the same price)"
 }
 
-fn explanation(days: [Day], at: Size) -> Text {
+// Do the sides show different numbers for the same thing? The old "was" is its regular price.
+fn amounts_differ(day: Day) -> Bool {
+  day.old_tag.price != day.shelf.tag.price
+    or (day.shelf.tag.former == day.shelf.regular and day.old_tag.former != day.shelf.regular)
+}
+
+fn explanation(country: Country, days: [Day], at: Size) -> Text {
   day = days[at]
+  reason = day.shelf.reason
+  old_changed = differences.old_changed(days, at)
+  seller_changed = differences.seller_changed(days, at)
   var notes = seller_notes(if at == 0 { none } else { days[at - 1].quote.terms }, day.quote.terms)
-  if not differences.old_changed(days, at) {
+  if not old_changed {
     notes.push("old held")
-  } else if notes.is_empty() {
+  } else if not seller_changed {
     notes.push("old followed the rate")
-  } else if day.shelf.reason.uses_rate() and day.old_tag.price != day.shelf.tag.price {
-    notes.push("rounded differently")
   }
 
-  if new_side_note(day.shelf.reason) is some(note) { notes.push(note) }
+  // If both sides answered the seller with prices that are right for today's rate, only rounding
+  // can part them. The old module always reprices for a promotion, even if its tag stays the same.
+  old_repriced = reason == :promotion_changed or (seller_changed and old_changed)
+  is_current = day.shelf.regular == country.endings().nearest(day.quote.converted)
+  if old_repriced and is_current and amounts_differ(day) { notes.push("rounded differently") }
+
+  if new_side_note(reason, is_current) is some(note) { notes.push(note) }
   notes.join("; ")
 }
 
-fn row(currency: Currency, days: [Day], at: Size) -> List<Text> {
+fn row(country: Country, days: [Day], at: Size) -> List<Text> {
+  currency = country.currency
   day = days[at]
   [
     "  {day.date}",
@@ -77,16 +94,14 @@ fn row(currency: Currency, days: [Day], at: Size) -> List<Text> {
     tag_text(currency, day.old_tag),
     if differences.differs(day) { "≠" } else { "=" },
     tag_text(currency, day.shelf.tag),
-    explanation(days, at),
+    explanation(country, days, at),
   ]
 }
 
 pub fn difference_text(history: History, difference: Difference) -> Text {
   // Every cause has a row, written from this history in its country's currency.
   claim before unicode.format_table(rows, _) {
-    every at in difference.causes(history.days) {
-      rows.has(row(history.country.currency, history.days, at))
-    }
+    every at in difference.causes(history.days) { rows.has(row(history.country, history.days, at)) }
   }
 
   days = history.days
@@ -99,6 +114,6 @@ pub fn difference_text(history: History, difference: Difference) -> Text {
   shown.push_unique(min(difference.last + 1, days.size - 1))
 
   var rows: List<List<Text>> = [["  date", "converted", "drift", "old", "", "new", "why"]]
-  for at in shown { rows.push(row(currency, days, at)) }
+  for at in shown { rows.push(row(history.country, days, at)) }
   "{heading}\n{unicode.format_table(rows, [:left, :right, :right, :right, :left, :left])}"
 }

@@ -72,7 +72,7 @@ test "each reason has its own words, beside the day's amounts in its currency" {
   policy = Policy { confirm_days: 2, rest_days: 3 }
   days = shadow.run(edit repricer, policy, :kettle, :jp, inputs).days
   expect Reason.all.all(reason => days.any(day => day.shelf.reason == reason))
-  expect List.filled_by(days.size, at => row(:jpy, days, at)[1..].join("|")).join("\n") == """
+  expect List.filled_by(days.size, at => row(:jp, days, at)[1..].join("|")).join("\n") == """
     980||980|=|980|launched at $10.00
     1,009|+2.95%|980|=|980|old held; new held (small drift)
     951|-2.95%|980|=|980|old held; new held (small drift)
@@ -82,7 +82,7 @@ test "each reason has its own words, beside the day's amounts in its currency" {
     1,150|+11.54%|1,180|≠|1,080|old followed the rate; new held (drift hasn't lasted)
     1,150|+11.54%|1,180|≠|1,080|old held; new held (changed too recently)
     2,130||2,180|≠|2,080|seller's price is now $20.00; rounded differently
-    2,130|0.00%|1,680 (was 2,180)|≠|1,680 (was 2,080)|19% off begins; new ignored the drift
+    2,130|0.00%|1,680 (was 2,180)|≠|1,680 (was 2,080)|19% off begins; rounded differently
     2,400|+12.67%|1,980 (was 2,380)|≠|1,680 (was 2,080)|old followed the rate; new held (promotion)
     1,200||980 (was 1,180)|≠|780 (was 2,080)|seller's price is now $10.00; new kept the promotion's rate
     1,200|+12.67%|1,180|≠|1,080|promotion ends; new ignored the drift
@@ -98,6 +98,11 @@ test "a discount that's rounded differently isn't blamed on the drift" {
   rate = each(920_000, 930_000)  // The first hasn't drifted at all, and both give 5.99.
   expect listed([input(1, 920_000, 650), input(2, rate, 650, 20)])
     .ends_with("4.99 (was 5.99)  ≠  4.49 (was 5.99)  20% off begins; rounded differently\n")
+}
+
+test "a discount that the old module rounds away is put down to rounding" {
+  expect listed([input(1, 1_000_000, 600), input(2, 1_000_000, 600, 1)])
+    .ends_with("5.99  ≠  5.49 (was 5.99)  1% off begins; old held; rounded differently\n")
 }
 
 // To find out whether the drift mattered, this replays the day with a rate that has never moved.
@@ -118,7 +123,7 @@ test "a promotion's start or end blames the drift if it mattered, and else the r
     replayed = shadow.run(edit fresh, policy, item, country, steady).days[1]
     drift_mattered = replayed.shelf.tag != day.shelf.tag
 
-    written = row(country.currency, days, at).join(" ")
+    written = row(country, days, at).join(" ")
     expect written.contains("drift") == drift_mattered
     expect written.contains("rounded") == (written.contains("≠") and not drift_mattered)
   }
