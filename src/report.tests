@@ -128,3 +128,13 @@ test "a promotion's start or end blames the drift if it mattered, and else the r
     expect written.contains("rounded") == (written.contains("≠") and not drift_mattered)
   }
 }
+
+test "a price that converted to nothing is listed, with no drift" {
+  expect listed([input(1, 1), input(2, 1_000_000)]) == """
+    Kettle in Germany (EUR): differs for 2 days, 2027-01-01 to 2027-01-02
+      date        converted  drift    old     new   why
+      2027-01-01       0.00          0.99  ≠  0.49  launched at $100.00; rounded differently
+      2027-01-02     100.00         99.99  ≠  0.49  old followed the rate; new held (drift hasn't lasted)
+
+    """
+}
