@@ -54,14 +54,20 @@ pub spec fn Difference.is_whole(self, days: [Day]) -> Bool {
 }
 
 pub fn old_changed(days: [Day], at: Size) -> Bool {
+  proved require at < days.size
+
   at == 0 or days[at].old_tag != days[at - 1].old_tag
 }
 
 pub fn new_changed(days: [Day], at: Size) -> Bool {
+  proved require at < days.size
+
   at == 0 or days[at].shelf.tag != days[at - 1].shelf.tag
 }
 
 pub fn seller_changed(days: [Day], at: Size) -> Bool {
+  proved require at < days.size
+
   at == 0 or days[at].quote.terms != days[at - 1].quote.terms
 }
 

@@ -2,6 +2,8 @@
 //
 // Runs the old repricing module and the new rules through a made-up year, and lists where they
 // differ.
+must only panic explicitly
+
 import cli
 import time
 import ./differences { Difference }

@@ -14,6 +14,8 @@ fn tag_text(currency: Currency, tag: Tag) -> Text {
 // This is the drift that the day's decision saw. It's rounded toward zero, so that one which is
 // just short of the threshold doesn't seem to have reached it.
 fn drift_text(days: [Day], at: Size) -> Text {
+  proved require at < days.size
+
   if at == 0 or days[at].shelf.reason is :new_dollar_price | :new_dollar_price_in_promotion {
     return ""
   }
@@ -63,6 +65,8 @@ fn amounts_differ(day: Day) -> Bool {
 }
 
 fn explanation(country: Country, days: [Day], at: Size) -> Text {
+  proved require at < days.size
+
   day = days[at]
   reason = day.shelf.reason
   old_changed = differences.old_changed(days, at)
@@ -85,6 +89,8 @@ fn explanation(country: Country, days: [Day], at: Size) -> Text {
 }
 
 fn row(country: Country, days: [Day], at: Size) -> List<Text> {
+  proved require at < days.size
+
   currency = country.currency
   day = days[at]
   [
@@ -99,6 +105,8 @@ fn row(country: Country, days: [Day], at: Size) -> List<Text> {
 }
 
 pub fn difference_text(history: History, difference: Difference) -> Text {
+  proved require difference.first <= difference.last < history.days.size
+
   // Every cause has a row, written from this history in its country's currency.
   claim before unicode.format_table(rows, _) {
     every at in difference.causes(history.days) { rows.has(row(history.country, history.days, at)) }

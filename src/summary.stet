@@ -35,15 +35,17 @@ fn row(label: Str, old_count: Int, new_count: Int) -> List<Text> {
 }
 
 pub fn text(histories: [History]) -> Text {
-  var old_side = Tally {}, new_side = Tally {}
+  var old_side = Tally {}, new_side = Tally {}, total = 0, differing = 0
   for history in histories {
     endings = history.country.endings()
     old_side.add(endings, history.days, day => day.old_tag)
     new_side.add(endings, history.days, day => day.shelf.tag)
+    for day in history.days {
+      total += 1
+      if differences.differs(day) { differing += 1 }
+    }
   }
 
-  total = histories.sum(history => history.days.size)
-  differing = histories.sum(history => history.days.count(day => differences.differs(day)))
   rows: List<List<Text>> = [
     ["", "old", "new"],
     row("price changes", old_side.changes, new_side.changes),

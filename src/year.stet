@@ -17,7 +17,11 @@ pub table Item | title: Str {
 // All that either side is told about an item in a country on one day.
 pub data Input { date: Date, terms: Terms, rate: Rate }
 
-pub fn date(month: time.Month, day: time.Day) -> Date { Date { year: number, month, day } }
+pub fn date(month: time.Month, day: time.Day) -> Date {
+  proved require day <= time.days_in_month(number, month)
+
+  Date { year: number, month, day }
+}
 
 table opening_date(country: Country) -> Date {
   :de or :fi or :ch or :jp => date(1, 1)
