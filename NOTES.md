@@ -31,7 +31,8 @@
 - When a promotion starts or ends, the report names the drift only if that day's rate would give
   another regular price. Otherwise it puts a difference down to rounding.
 - An amount halfway between two endings goes to the lower one.
-- A drift exactly at the threshold counts. The drift that's printed is rounded toward zero.
+- A drift exactly at the threshold counts. The drift that's printed is rounded toward zero, and
+  is left blank if the price was set from an amount of zero.
 - A launch, and a promotion's start or end, restart the rest like any other change of price. So a
   promotion ends at the frozen regular price, and the rate has to wait its turn after that.
 - Days during a promotion or a rest count toward a drift's lasting. Days before the seller's latest

@@ -53,8 +53,9 @@ It exits with 0 whether or not prices differ, and with 2 for a bad option.
 The rules are in src/repricing.stet, the year in src/year.stet, and the old module in legacy/repricing.py.
 
 ## What's proved
-These hold for any settings, any days and any answers from Python. They're about calls that return:
-it isn't proved that the program never panics.
+These hold for any settings, any days and any answers from Python. They're about calls that return.
+No index, division or arithmetic on a price can panic. The program does panic if Python raises an
+exception or fails a check, and it isn't proved that its own calls of `panic` are never reached.
 
 **The spec's three rules,** for the new prices of every item and country that's listed or counted:
 - Every price is a whole, positive number of the smallest unit, with one of its country's endings above.

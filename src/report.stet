@@ -21,6 +21,8 @@ fn drift_text(days: [Day], at: Size) -> Text {
   }
 
   anchor = days[at - 1].shelf.anchor
+  if anchor == 0 { return "" }  // A move from nothing isn't any percentage.
+
   hundredths = (days[at].quote.converted - anchor) * 10_000 / anchor
   if hundredths > 0 { "+{Percent.units(hundredths)}%" } else { "{Percent.units(hundredths)}%" }
 }
