@@ -58,6 +58,9 @@ fn Options.chosen(self) -> List<(Item, Country)> {
 fn Options.histories(self) -> List<shadow.History> {
   claim result.map(history => (history.item, history.country)) == @chosen()
 
+  // Nothing else is run, since the old module would remember it.
+  claim shadow.run.calls.size == result.size
+
   // Each is made with the user's settings, from that item's days there, through the day of --on.
   claim before shadow.run(_, policy, item, country, inputs) {
     policy.threshold == @drift
