@@ -7,12 +7,23 @@
 - **May a seller change a price during a promotion?** The spec freezes only rate movements, so yes.
   Python converts the new dollar price at the frozen rate. At that day's rate, a seller's cut could
   raise the price.
+- **May a seller's cut raise the local price outside a promotion?** It's converted at that day's
+  rate, so any drift that was being held back comes with it. With `--seed 51`, the bicycle's cut from
+  $899 to $849 takes Brazil from 4,662.90 up to 4,678.90. A rise can lower a price in the same way.
+  The alternative is to keep the held rate, as in a promotion, and let the drift wait its turn.
+- **May rounding deepen a discount without limit?** A sale price is rounded down, so that shoppers
+  get at least what was promised. On a cheap item that costs the seller a lot: 25% off a notebook in
+  Kuwait takes 1.950 to 1.250, which is 36% off. The alternative is the nearest ending, 1.500.
+- **Should a promotion's end restart the rest?** It does, so Brazil's devaluation of 18 November
+  reaches the shelf on 15 December. The alternative is to count the rest from the regular price's
+  last change.
 - **How recent must a former price be?** The spec asks only that it was really offered. It's the
   last price that the shelf had outside a promotion, however briefly. Some countries ask for more,
   such as the lowest price of the last 30 days.
 - **How far back do the changes that led to a difference go?** To the ones that set the prices which
   last agreed: the old side's last change, and the new side's last use of the rate. Older changes
-  affected when those came, but aren't listed.
+  affected when those came, but aren't listed. So a table's first row can say "changed too recently"
+  of a change that it doesn't show. The alternative is to list every change since the launch.
 
 ## Rules that must always hold
 1. Every price is a whole, positive number of the currency's smallest unit, with an ending that its

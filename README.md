@@ -40,7 +40,8 @@ agree again, or on the last day. The totals cover the chosen items and countries
 | `--confirm DAYS` | the days in a row that it has to last, on one side | 5 |
 | `--rest DAYS` | the days that a price holds after any change | 14 |
 
-It exits with 0 whether or not prices differ, and with 2 for a bad option.
+It exits with 0 whether or not prices differ, with 2 for a bad option or a missing main.foreign, with
+101 if it panics or can't write its output, and with 141 if its reader closes the pipe.
 
 ## The new rules
 - **Drift** is the gap between today's conversion and the one that the price was set from. The price
@@ -89,7 +90,9 @@ The proofs stop at the text: what's written in a row or a heading, and how rows 
 ## What's only tested
 - All of the Python, including conversion, and the made-up year.
 - Reading the options, and their defaults.
-- The text, including the words for each reason and the printed drift, and the totals.
+- The text, including the words for each reason, the printed drift, and whether a difference is put
+  down to the drift or to rounding.
+- The totals.
 - That `--on` shows the same prices and earlier rows as the whole year does.
 
 A year of new prices is also compared with a separate, plain model.
