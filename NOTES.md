@@ -18,8 +18,9 @@
   reaches the shelf on 15 December. The alternative is to count the rest from the regular price's
   last change.
 - **How recent must a former price be?** The spec asks only that it was really offered. It's the
-  last price that the shelf had outside a promotion, however briefly. Some countries ask for more,
-  such as the lowest price of the last 30 days.
+  last price that the shelf had outside a promotion, however briefly. With `--seed 10`, the kettle
+  in Brazil rises on 14 November, and that one day's price is the sale's "was". Some countries ask
+  for more, such as the lowest price of the last 30 days.
 - **How far back do the changes that led to a difference go?** To the ones that set the prices which
   last agreed: the old side's last change, and the new side's last use of the rate. Older changes
   affected when those came, but aren't listed. So a table's first row can say "changed too recently"
