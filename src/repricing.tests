@@ -108,3 +108,11 @@ test "days at the seller's earlier price don't confirm a drift" {
   expect prices(Policy { ..eager, confirm_days: 4 }.shelves(euros, "EUR", quotes))[3..]
     == [8999, 8999, 9499]
 }
+
+test "a seller's cut keeps the last rate if the day's would raise the price" {
+  expect eager.tags([quote(10_000), quote(10_800, cents: 900)])[1] == Tag { price: 8999 }
+}
+
+test "a seller's rise keeps the last rate if the day's would lower the price" {
+  expect eager.tags([quote(10_000), quote(8800, cents: 1100)])[1] == Tag { price: 10_999 }
+}
