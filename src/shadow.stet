@@ -33,6 +33,13 @@ pub type History {
       }
     }
   }
+  // **The seller's way.** A cut never raises that day's regular price, and a rise never lowers it,
+  // in a promotion or out of one.
+  claim every at in 1..@days.size {
+    sellers_move = @days[at].quote.terms.cents - @days[at - 1].quote.terms.cents
+    local_move = @days[at].shelf.regular - @days[at - 1].shelf.regular
+    not (sellers_move < 0 < local_move) and not (local_move < 0 < sellers_move)
+  }
   // The new price is either set afresh from the day's conversion, or else it moves only when the
   // seller does something. That's why a difference's causes can stop at the last use of the rate.
   claim every at, day in @days {
