@@ -7,10 +7,6 @@
 - **May a seller change a price during a promotion?** The spec freezes only rate movements, so yes.
   Python converts the new dollar price at the frozen rate. At that day's rate, a seller's cut could
   raise the price.
-- **May a seller's cut raise the local price outside a promotion?** It's converted at that day's
-  rate, so any drift that was being held back comes with it. With `--seed 51`, the bicycle's cut from
-  $899 to $849 takes Brazil from 4,662.90 up to 4,678.90. A rise can lower a price in the same way.
-  The alternative is to keep the held rate, as in a promotion, and let the drift wait its turn.
 - **May rounding deepen a discount without limit?** A sale price is rounded down, so that shoppers
   get at least what was promised. On a cheap item that costs the seller a lot: 25% off a notebook in
   Kuwait takes 1.950 to 1.250, which is 36% off. The alternative is the nearest ending, 1.500.
@@ -37,6 +33,8 @@
 5. Prices don't get stuck: a drift that has earned a change gets it.
 6. The report leaves out no day on which the two prices differ, and no change that led to it.
 7. The reason that the report gives for changing or holding a new price is the true one.
+8. A seller's cut never raises that day's regular price, and a seller's rise never lowers it, in a
+   promotion or out of one.
 
 ## Other rules
 - A price differs if either the price or its "was" does.

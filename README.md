@@ -45,7 +45,10 @@ It exits with 0 whether or not prices differ, with 2 for a bad option or a missi
 
 ## The new rules
 - **Drift** is the gap between today's conversion and the one that the price was set from. The price
-  follows it once it's large enough, has lasted, and the price has rested. A seller's change doesn't wait.
+  follows it once it's large enough, has lasted, and the price has rested.
+- **A seller's change** doesn't wait. It's converted at that day's rate, unless a cut would then raise
+  the regular price (the one before any discount), or a rise would lower it. In that case it keeps the
+  rate that was last used, and the drift waits its turn.
 - **Endings.** A price is the nearest allowed one: .49 or .99 in Germany, .50 or .90 in Finland and
   Switzerland, 80 in Japan, .90 in Brazil, and .250, .500, .750 or .950 in Kuwait.
 - **A promotion** freezes the rate. Its discount comes off the regular price, and is rounded down to
@@ -68,8 +71,12 @@ exception or fails a check, and it isn't proved that its own calls of `panic` ar
 - The regular price is Python's conversion of the day's dollar price, at the rate that was last used,
   taken to the nearest ending. A tie goes to the lower one.
 - A sale price is the highest allowed one that gives the discount, or the lowest of all if none does.
-  A seller's cut during a promotion never raises it, if the discount stays the same. That rests on a
-  check at every cut, which panics if Python converts fewer dollars to more at the same rate.
+  A seller's cut during a promotion never raises it, if the discount stays the same.
+- A seller's cut never raises that day's regular price, and a rise never lowers it. This and the
+  sentence before rest on a check at every change of dollar price, which panics if Python converts fewer
+  dollars to more at the same rate, or more to less.
+- A seller's change keeps the last rate exactly when there's a promotion, or the day's rate would move
+  the regular price the wrong way.
 - On a day with no promotion and no change by the seller, the price goes to the nearest ending if the
   drift was large enough, lasted, and the price had rested. Otherwise it holds.
 - Each day's reason is true. For a price that held, it's the first of these that applies: a promotion,

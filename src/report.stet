@@ -16,9 +16,7 @@ fn tag_text(currency: Currency, tag: Tag) -> Text {
 fn drift_text(days: [Day], at: Size) -> Text {
   proved require at < days.size
 
-  if at == 0 or days[at].shelf.reason is :new_dollar_price | :new_dollar_price_in_promotion {
-    return ""
-  }
+  if at == 0 or days[at].shelf.reason.is_new_dollar_price() { return "" }
 
   anchor = days[at - 1].shelf.anchor
   if anchor == 0 { return "" }  // A move from nothing isn't any percentage.
@@ -49,6 +47,7 @@ fn seller_notes(before: Terms?, terms: Terms) -> List<Text> {
 // `is_current` says that today's rate would give the same regular price as the one on the shelf.
 table new_side_note(reason: Reason, is_current: Bool) -> Str? {
   :launched or :new_dollar_price | _     => none
+  :new_dollar_price_at_last_rate | _     => "new kept its last rate"
   :new_dollar_price_in_promotion | _     => "new kept the promotion's rate"
   :promotion_changed             | true  => none
   :promotion_changed             | false => "new ignored the drift"

@@ -67,6 +67,8 @@ test "each reason has its own words, beside the day's amounts in its currency" {
     input(11, 120_000_000, 2000, 19),
     input(12, 120_000_000, 1000, 19),
     input(13, 120_000_000, 1000),
+    input(14, 130_000_000, 900),
+    input(15, 130_000_000, 900),
   ]
   var repricer = Repricer.new()
   policy = Policy { confirm_days: 2, rest_days: 3 }
@@ -86,6 +88,8 @@ test "each reason has its own words, beside the day's amounts in its currency" {
     2,400|+12.67%|1,980 (was 2,380)|≠|1,680 (was 2,080)|old followed the rate; new held (promotion)
     1,200||980 (was 1,180)|≠|780 (was 2,080)|seller's price is now $10.00; new kept the promotion's rate
     1,200|+12.67%|1,180|≠|1,080|promotion ends; new ignored the drift
+    1,170||1,180|≠|980|seller's price is now $9.00; old held; new kept its last rate
+    1,170|+22.00%|1,180|≠|980|old held; new held (changed too recently)
     """
 }
 

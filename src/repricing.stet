@@ -27,6 +27,7 @@ pub data Quote { terms: Terms, rate: Rate, converted: Amount }
 pub type Reason =
   | launched
   | new_dollar_price
+  | new_dollar_price_at_last_rate  // The day's rate would have moved the price the wrong way.
   | new_dollar_price_in_promotion
   | promotion_changed  // One began or ended, or its discount changed.
   | drift_earned
@@ -38,6 +39,10 @@ pub type Reason =
 
 // Is the price before any discount set from this day's rate?
 pub fn Reason.uses_rate(self) -> Bool { self is :launched | :new_dollar_price | :drift_earned }
+
+pub fn Reason.is_new_dollar_price(self) -> Bool {
+  self is :new_dollar_price | :new_dollar_price_at_last_rate | :new_dollar_price_in_promotion
+}
 
 // One day's price, why it was chosen, and what the next day's decision has to remember.
 pub data Shelf {
@@ -94,11 +99,12 @@ fn Policy.reason(self, endings: Endings, yesterday: Shelf, quotes: [Quote]) -> R
   today = quotes.size - 1
   quote = quotes[today]
   if quote.terms.cents != quotes[today - 1].terms.cents {
-    return if quote.terms.percent_off is none {
-      :new_dollar_price
-    } else {
-      :new_dollar_price_in_promotion
-    }
+    if quote.terms.percent_off is not none { return :new_dollar_price_in_promotion }
+
+    is_cut = quote.terms.cents < quotes[today - 1].terms.cents
+    fresh = endings.nearest(quote.converted)
+    is_wrong_way = if is_cut { fresh > yesterday.regular } else { fresh < yesterday.regular }
+    return if is_wrong_way { :new_dollar_price_at_last_rate } else { :new_dollar_price }
   }
 
   if quote.terms != quotes[today - 1].terms { return :promotion_changed }
@@ -130,12 +136,13 @@ fn sale_price(endings: Endings, regular: Price, percent_off: PercentOff) -> Pric
 }
 
 // Converts the seller's price at the anchor's rate, as it goes `from` yesterday's `to` today's. At
-// today's rate, a cut in the middle of a promotion could raise the price.
+// today's rate, a cut could raise the price, and a rise could lower it.
 fn Shelf.at_held_rate(self, currency: Str, from: Cents, to: Cents) -> Amount {
   if to == from { return @anchor }
 
   amount = Legacy.convert(to, @rate, currency)
   if to < from and amount > @anchor { panic("at one rate, fewer dollars never convert to more") }
+  if to > from and amount < @anchor { panic("at one rate, more dollars never convert to less") }
   amount
 }
 
@@ -210,6 +217,11 @@ pub fn Policy.shelves(self, endings: Endings, currency: Str, quotes: [Quote]) ->
 
   claim every day, shelf in result { is_priced_from_regular(endings, quotes[day].terms, shelf) }
 
+  // **The seller's way.** A cut never raises the regular price, and a rise never lowers it.
+  claim every day in 1..quotes.size {
+    not is_against_seller(quotes, day, result[day - 1].regular, result[day].regular)
+  }
+
   // Whatever the rate does, a seller's cut in a promotion never makes shoppers pay more.
   claim every day in 1..quotes.size {
     if is_cut_in_promotion(quotes, day) { result[day].tag.price <= result[day - 1].tag.price }
@@ -237,7 +249,7 @@ pub fn Policy.shelves(self, endings: Endings, currency: Str, quotes: [Quote]) ->
   // Drift is measured from the amount that the price was set from. In a promotion, that never
   // comes from the day's rate.
   claim every day, shelf in result {
-    shelf.regular == endings.nearest(shelf.anchor) and is_anchored(quotes, result, day)
+    shelf.regular == endings.nearest(shelf.anchor) and is_anchored(endings, quotes, result, day)
   }
 
   // That amount is Python's conversion of the day's dollar price, at the rate that was last used.
@@ -258,7 +270,7 @@ pub fn Policy.shelves(self, endings: Endings, currency: Str, quotes: [Quote]) ->
     invariant shelves.size == today
 
     invariant every day, shelf in shelves {
-      shelf.regular == endings.nearest(shelf.anchor) and is_anchored(quotes, shelves, day)
+      shelf.regular == endings.nearest(shelf.anchor) and is_anchored(endings, quotes, shelves, day)
     }
 
     invariant every day in 0..today { is_converted_by_python(currency, quotes, shelves, day) }
@@ -312,11 +324,18 @@ pub fn Policy.shelves(self, endings: Endings, currency: Str, quotes: [Quote]) ->
       }
     }
 
+    prove if today > 0 {
+      not is_against_seller(quotes, today, shelves[today - 1].regular, shelf.regular)
+    } by {
+      anchor = shelves[today - 1].anchor
+      nearest_keeps_order(endings, min(anchor, shelf.anchor), max(anchor, shelf.anchor))
+    }
+
     spec before = shelves
     shelves.push(shelf)
-    prove is_anchored(quotes, shelves, today)
+    prove is_anchored(endings, quotes, shelves, today)
     prove every day in 0..today {
-      is_anchored(quotes, shelves, day) == is_anchored(quotes, before, day)
+      is_anchored(endings, quotes, shelves, day) == is_anchored(endings, quotes, before, day)
     }
 
     prove every day in 1..today + 1 { @has_rested(shelves, day) == @has_rested(before, day) }
@@ -336,6 +355,12 @@ spec fn is_cut_in_promotion(quotes: [Quote], day: Int) -> Bool {
   terms.percent_off is not none
     and terms.percent_off == earlier.percent_off
     and terms.cents < earlier.cents
+}
+
+// Would this move of the regular price be up on the day of a cut, or down on the day of a rise?
+spec fn is_against_seller(quotes: [Quote], day: Int, from: Int, to: Int) -> Bool {
+  sellers_move = quotes[day].terms.cents - quotes[day - 1].terms.cents
+  (sellers_move < 0 and to > from) or (sellers_move > 0 and to < from)
 }
 
 spec fn was_offered(price: Int, quotes: [Quote], shelves: [Shelf], until: Int) -> Bool {
@@ -393,10 +418,14 @@ spec fn Policy.is_true_reason(
   anchor = shelves[day - 1].anchor
   is_large = @is_large((quotes[day].converted - anchor).abs(), anchor)
   has_lasted = is_ordinary(quotes, day) and @has_lasted(anchor, quotes, day)
-  is_same_price = endings.nearest(quotes[day].converted) == shelves[day - 1].tag.price
+  fresh = endings.nearest(quotes[day].converted)
+  is_same_price = fresh == shelves[day - 1].tag.price
+  is_repriced = terms.cents != earlier.cents and terms.percent_off is none
+  is_wrong_way = is_against_seller(quotes, day, shelves[day - 1].regular, fresh)
   match reason {
     :launched => false
-    :new_dollar_price => terms.cents != earlier.cents and terms.percent_off is none
+    :new_dollar_price => is_repriced and not is_wrong_way
+    :new_dollar_price_at_last_rate => is_repriced and is_wrong_way
     :new_dollar_price_in_promotion => terms.cents != earlier.cents and terms.percent_off is not none
     :promotion_changed => terms.cents == earlier.cents and terms.percent_off != earlier.percent_off
     :frozen => terms == earlier and terms.percent_off is not none
@@ -436,7 +465,7 @@ spec fn is_last_change(day: Int, shelves: [Shelf]) -> Bool {
     and every later in day + 1..shelves.size { not is_change(shelves, later) }
 }
 
-spec fn is_anchored(quotes: [Quote], shelves: [Shelf], day: Int) -> Bool {
+spec fn is_anchored(endings: Endings, quotes: [Quote], shelves: [Shelf], day: Int) -> Bool {
   shelf = shelves[day]
   quote = quotes[day]
   is_fresh = shelf.anchor == quote.converted and shelf.rate == quote.rate
@@ -444,7 +473,12 @@ spec fn is_anchored(quotes: [Quote], shelves: [Shelf], day: Int) -> Bool {
 
   earlier = shelves[day - 1]
   if quote.terms.cents != quotes[day - 1].terms.cents {
-    if quote.terms.percent_off is none { is_fresh } else { shelf.rate == earlier.rate }
+    is_wrong_way = is_against_seller(quotes, day, earlier.regular, endings.nearest(quote.converted))
+    if quote.terms.percent_off is none and not is_wrong_way {
+      is_fresh
+    } else {
+      shelf.rate == earlier.rate
+    }
   } else if is_ordinary(quotes, day) and is_change(shelves, day) {
     is_fresh
   } else {

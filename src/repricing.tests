@@ -116,3 +116,25 @@ test "a seller's cut keeps the last rate if the day's would raise the price" {
 test "a seller's rise keeps the last rate if the day's would lower the price" {
   expect eager.tags([quote(10_000), quote(8800, cents: 1100)])[1] == Tag { price: 10_999 }
 }
+
+test "a seller's change takes the day's rate if the price comes out equal" {
+  changed = each(quote(10_020, cents: 900), quote(9980, cents: 1100))
+  shelf = eager.shelves(euros, "EUR", [quote(10_000), changed])[1]
+  expect shelf.tag.price == 9999 and shelf.rate == changed.rate
+}
+
+test "a seller's change as a promotion ends is compared with the regular price" {
+  (changed, price) = each(
+    (quote(9500, cents: 900), 9499),
+    (quote(10_800, cents: 900), 8999),
+    (quote(8800, cents: 1100), 10_999),
+  )
+  expect eager.tags([quote(10_000), sale(10_000, 20), changed])[2].price == price
+}
+
+test "the drift that a seller's change left out waits its turn" {
+  policy = each(Policy { ..eager, rest_days: 2 }, Policy { ..eager, confirm_days: 3 })
+  cut = quote(10_800, cents: 900)
+  expect prices(policy.shelves(euros, "EUR", [quote(10_000), cut, cut, cut]))
+    == [9999, 8999, 8999, 10_799]
+}

@@ -64,7 +64,10 @@ fn model_tags(policy: Policy, country: Country, quotes: [Quote]) -> List<Tag> {
     age += 1
     is_sellers = index == 0 or quote.terms.cents != quotes[index - 1].terms.cents
     if is_sellers {
-      if index == 0 or quote.terms.percent_off is none { rate = quote.rate }
+      sellers_move = if index == 0 { 0 } else { quote.terms.cents - quotes[index - 1].terms.cents }
+      local_move = nearest_right(country, quote.converted) - regular
+      is_opposed = sellers_move.sign() * local_move.sign() < 0
+      if index == 0 or (quote.terms.percent_off is none and not is_opposed) { rate = quote.rate }
       anchor = Legacy.convert(quote.terms.cents, rate, country.currency.code)
       days_up = 0
       days_down = 0
@@ -111,9 +114,10 @@ test "the new prices for a whole year agree with the model" {
     Policy { threshold: 0.75, confirm_days: 9, rest_days: 3 },
   )
   country = each(Country.all)
+  seed = each(7, 51)  // The second has a cut that keeps its last rate.
   var repricer = Repricer.new()
   for item in Item.all {
-    days = run(edit repricer, policy, item, country, year.inputs(7, item, country)).days
+    days = run(edit repricer, policy, item, country, year.inputs(seed, item, country)).days
     expect days.map(day => day.shelf.tag) == model_tags(policy, country, days.map(day => day.quote))
   }
 }
