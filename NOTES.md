@@ -1,33 +1,14 @@
 # Notes
 
 ## Open questions
-- **Do the spec's three rules bind the old module too?** They're taken to bind the new prices. The
-  old module is what's being replaced, so its prices are shown as it gave them, and the days on which
-  it broke a rule are counted.
-- **May a seller change a price during a promotion?** The spec freezes only rate movements, so yes.
-  Python converts the new dollar price at the frozen rate. At that day's rate, a seller's cut could
-  raise the price.
-- **May rounding deepen a discount without limit?** A sale price is rounded down, so that shoppers
-  get at least what was promised. On a cheap item that costs the seller a lot: 25% off a notebook in
-  Kuwait takes 1.950 to 1.250, which is 36% off. The alternative is the nearest ending, 1.500.
-- **Should a promotion's end restart the rest?** It does, so Brazil's devaluation of 18 November
-  reaches the shelf on 15 December. The alternative is to count the rest from the regular price's
-  last change.
-- **How recent must a former price be?** The spec asks only that it was really offered. It's the
-  last price that the shelf had outside a promotion, however briefly. With `--seed 10`, the kettle
-  in Brazil rises on 14 November, and that one day's price is the sale's "was". Some countries ask
-  for more, such as the lowest price of the last 30 days.
-- **How far back do the changes that led to a difference go?** To the ones that set the prices which
-  last agreed: the old side's last change, and the new side's last use of the rate. Older changes
-  affected when those came, but aren't listed. So a table's first row can say "changed too recently"
-  of a change that it doesn't show. The alternative is to list every change since the launch.
+None.
 
 ## Rules that must always hold
 1. Every price is a whole, positive number of the currency's smallest unit, with an ending that its
    country allows.
 2. During a promotion, exchange rates alone never change my price.
-3. A "was" price is one that I could really have paid for that item in my country, and it's higher
-   than today's.
+3. A "was" is a price that I could really have paid for that item in my country in the 30 days before
+   the promotion, and I couldn't have paid less on any of them. It's higher than today's.
 4. Prices hold still: a rate changes one only when the drift is large enough, has lasted long
    enough, and the price has rested since its last change.
 5. Prices don't get stuck: a drift that has earned a change gets it.
@@ -37,16 +18,37 @@
    promotion or out of one.
 
 ## Other rules
+The owner has settled these:
+- The spec's three rules bind only the new prices. The old module doesn't change: its prices are shown
+  as it gave them, and the days on which it broke a rule are counted.
+- A seller may reprice in a promotion, at the frozen rate.
+- A sale price is rounded down, however much that deepens the discount.
+- A promotion's end restarts the rest. So a promotion ends at the frozen regular price, and the rate
+  has to wait its turn after that.
+- Apart from a 30-day low's row, causes go back only to the changes that set the prices which last
+  agreed. So a row can say "changed too recently" of a change that its table doesn't show.
+
+A promotion's 30-day low:
+- It's the lowest new price in the 30 days before the promotion's first day, and it's shown as the
+  "was" exactly when it's above today's price. An earlier promotion's sale prices count.
+- Only days since the launch count, so a promotion in which the item was launched has no low.
+- An unbroken run of discounted days is one promotion with one low, even if the discount or the dollar
+  price changes.
+- A low that's below the price on the day before the promotion is explained, even if no "was" is shown.
+  The first day's reason ends by naming it. Each table whose run includes a day of the promotion has a
+  row for the last day before the promotion on which the new price changed to it or was launched at it.
+
+The rest:
 - A price differs if either the price or its "was" does.
 - When a promotion starts or ends, the report names the drift only if that day's rate would give
-  another regular price. Otherwise it puts a difference down to rounding.
+  another regular price. Otherwise it puts a difference down to rounding, unless the prices agree
+  and the low isn't the regular price, since the two sides' "was" then mean different things.
 - An amount halfway between two endings goes to the lower one.
 - A drift exactly at the threshold counts. The drift that's printed is rounded toward zero, and
-  is left blank if the price was set from an amount of zero.
-- A launch, and a promotion's start or end, restart the rest like any other change of price. So a
-  promotion ends at the frozen regular price, and the rate has to wait its turn after that.
+  is left blank on the day of a new dollar price, or if the price was set from an amount of zero.
+- A launch, and a promotion's start, restart the rest like any other change of price.
 - Days during a promotion or a rest count toward a drift's lasting. Days before the seller's latest
   change of dollar price don't.
 - A drift that rounds to the same price changes nothing, and goes on adding up.
-- An item that's launched during a promotion has no "was" until it has been offered without one.
+- A seller's change that keeps the last rate isn't a use of the rate, so tables go back past it.
 - The old module has one ending for each currency, so it gives Finland the German .99 all year.
