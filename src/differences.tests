@@ -13,7 +13,7 @@ fn day_of(old_price: Price, new_price: Price, reason: Reason = :small_drift) -> 
       regular: new_price,
       anchor: 100,
       rate: 1_000_000,
-      last_offered: none,
+      low: none,
       changed_on: 0,
     },
   }

@@ -223,3 +223,50 @@ test "a rise keeps the last rate, even if that's the launch's" with scenarios {
       """,
   )
 }
+
+test "a lower price that ended 31 days before a promotion isn't its low" with scenarios {
+  expect_listing(
+    "--seed 15 --item kettle --country br --on 2027-11-15",
+    """
+      Kettle in Brazil (BRL): differs for 42 days, 2027-10-05 to 2027-11-15
+        date        converted   drift                  old     new                  why
+        2027-09-30     230.02  -5.23%               229.90  ≠  242.90               old followed the rate; new held (drift hasn't lasted)
+        2027-10-02     229.93  -5.26%               229.90  =  229.90               old held; new followed a lasting drift
+        2027-10-05     234.01  +1.77%               233.90  ≠  229.90               old followed the rate; new held (small drift)
+        2027-10-08     238.07  +3.54%               237.90  ≠  229.90               old followed the rate; new held (drift hasn't lasted)
+        2027-10-12     241.13  +4.87%               240.90  ≠  229.90               old followed the rate; new held (changed too recently)
+        2027-10-16     238.43  +3.69%               240.90  ≠  238.90               old held; new followed a lasting drift
+        2027-10-21     243.54  +2.14%               243.90  ≠  238.90               old followed the rate; new held (small drift)
+        2027-11-02     240.75  +0.97%               240.90  ≠  238.90               old followed the rate; new held (small drift)
+        2027-11-15     244.83  +2.68%  195.90 (was 244.90)  ≠  190.90 (was 238.90)  20% off begins; new ignored the drift
+
+      207 of 260 daily prices differ.
+                                                         old  new
+        price changes                                     51    5
+          from rates alone                                49    3
+          from rates alone, during a promotion             0    0
+        daily prices with an ending that isn't allowed     0    0
+        daily prices whose "was" had never been offered    0    0
+      """,
+  )
+}
+
+test "an item that's launched in a promotion has no low to explain" with scenarios {
+  expect_listing(
+    "--item bicycle --country kw --on 2027-07-12",
+    """
+      Bicycle in Kuwait (KWD): differs for 3 days, 2027-07-10 to 2027-07-12
+        date        converted   drift                    old     new      why
+        2027-07-10    277.317          235.750 (was 277.250)  ≠  235.500  launched at $899.00; 15% off begins; rounded differently
+        2027-07-12    276.959  -0.12%  235.750 (was 277.250)  ≠  235.500  old held; new held (promotion)
+
+      3 of 3 daily prices differ.
+                                                         old  new
+        price changes                                      0    0
+          from rates alone                                 0    0
+          from rates alone, during a promotion             0    0
+        daily prices with an ending that isn't allowed     0    0
+        daily prices whose "was" had never been offered    3    0
+      """,
+  )
+}

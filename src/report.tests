@@ -84,9 +84,9 @@ test "each reason has its own words, beside the day's amounts in its currency" {
     1,150|+11.54%|1,180|≠|1,080|old followed the rate; new held (drift hasn't lasted)
     1,150|+11.54%|1,180|≠|1,080|old held; new held (changed too recently)
     2,130||2,180|≠|2,080|seller's price is now $20.00; rounded differently
-    2,130|0.00%|1,680 (was 2,180)|≠|1,680 (was 2,080)|19% off begins; rounded differently
-    2,400|+12.67%|1,980 (was 2,380)|≠|1,680 (was 2,080)|old followed the rate; new held (promotion)
-    1,200||980 (was 1,180)|≠|780 (was 2,080)|seller's price is now $10.00; new kept the promotion's rate
+    2,130|0.00%|1,680 (was 2,180)|≠|1,680|19% off begins
+    2,400|+12.67%|1,980 (was 2,380)|≠|1,680|old followed the rate; new held (promotion)
+    1,200||980 (was 1,180)|≠|780 (was 980)|seller's price is now $10.00; new kept the promotion's rate
     1,200|+12.67%|1,180|≠|1,080|promotion ends; new ignored the drift
     1,170||1,180|≠|980|seller's price is now $9.00; old held; new kept its last rate
     1,170|+22.00%|1,180|≠|980|old held; new held (changed too recently)
@@ -109,6 +109,11 @@ test "a discount that the old module rounds away is put down to rounding" {
     .ends_with("5.99  ≠  5.49 (was 5.99)  1% off begins; old held; rounded differently\n")
 }
 
+test "a former price that's rounded differently is put down to rounding" {
+  expect listed([input(1, 1_004_000), input(2, 1_004_000, percent_off: 20)])
+    .ends_with("79.99 (was 99.99)  ≠  79.99 (was 100.49)  20% off begins; rounded differently\n")
+}
+
 // To find out whether the drift mattered, this replays the day with a rate that has never moved.
 test "a promotion's start or end blames the drift if it mattered, and else the rounding" (
   seed: Int,
@@ -125,11 +130,17 @@ test "a promotion's start or end blames the drift if it mattered, and else the r
     var fresh = Repricer.new()
     steady = [Input { ..inputs[at - 1], rate: inputs[at].rate }, inputs[at]]
     replayed = shadow.run(edit fresh, policy, item, country, steady).days[1]
-    drift_mattered = replayed.shelf.tag != day.shelf.tag
+    drift_mattered =
+      replayed.shelf.tag.price != day.shelf.tag.price or replayed.shelf.regular != day.shelf.regular
+
+    // A low from before yesterday's price parts the two "was" prices, however they're rounded.
+    has_older_low = day.shelf.low is some(low) and low < days[at - 1].shelf.tag.price
+    is_down_to_low = has_older_low and day.old_tag.price == day.shelf.tag.price
 
     written = row(country, days, at).join(" ")
     expect written.contains("drift") == drift_mattered
-    expect written.contains("rounded") == (written.contains("≠") and not drift_mattered)
+    expect written.contains("rounded")
+      == (written.contains("≠") and not drift_mattered and not is_down_to_low)
   }
 }
 

@@ -12,6 +12,9 @@ pub const default_threshold: Threshold = 3
 pub const default_confirm_days = 5
 pub const default_rest_days = 14
 
+// A promotion's low is the lowest price in this many days before it.
+pub const low_days = 30
+
 pub data Policy {
   threshold: Threshold = default_threshold,       // How far the converted amount has to drift.
   confirm_days: WaitDays = default_confirm_days,  // For how many days in a row, on the same side.
@@ -55,9 +58,9 @@ pub data Shelf {
   anchor: Amount,
   // The rate that `anchor` was converted at, which a promotion freezes.
   rate: Rate,
-  // The latest price outside a promotion. It isn't always `regular`, which no shopper has seen if
-  // it was set during a promotion.
-  last_offered: Price?,
+  // The low of today's promotion, even if it isn't shown. It's none outside a promotion, and in one
+  // that has run since the launch.
+  low: Price?,
   changed_on: Size,
 }
 
@@ -146,10 +149,26 @@ fn Shelf.at_held_rate(self, currency: Str, from: Cents, to: Cents) -> Amount {
   amount
 }
 
-fn tag_for(endings: Endings, terms: Terms, regular: Price, last_offered: Price?) -> Tag {
+// Returns today's low, given the shelves through yesterday. It's found on a promotion's first day,
+// and stands for as long as there's any discount.
+fn next_low(shelves: [Shelf], yesterday: Terms, today: Terms) -> Price? {
+  require shelves.size >= 1
+
+  if today.percent_off is none { return none }
+  if yesterday.percent_off is not none { return shelves[shelves.size - 1].low }
+  lowest_recent_price(shelves)
+}
+
+fn lowest_recent_price(shelves: [Shelf]) -> Price? {
+  claim is_low_before(result, shelves, shelves.size)
+
+  shelves.last_items(low_days).map(shelf => shelf.tag.price).min()
+}
+
+fn tag_for(endings: Endings, terms: Terms, regular: Price, low: Price?) -> Tag {
   percent_off = terms.percent_off else return Tag { price: regular }
   price = sale_price(endings, regular, percent_off)
-  Tag { price, former: if last_offered is some(former) and former > price { former } else { none } }
+  Tag { price, former: if low is some(former) and former > price { former } else { none } }
 }
 
 fn launch(endings: Endings, quote: Quote) -> Shelf {
@@ -160,7 +179,7 @@ fn launch(endings: Endings, quote: Quote) -> Shelf {
     regular,
     anchor: quote.converted,
     rate: quote.rate,
-    last_offered: if quote.terms.percent_off is none { regular } else { none },
+    low: none,
     changed_on: 0,
   }
 }
@@ -172,21 +191,21 @@ fn Policy.next_shelf(
   yesterday: Shelf,
   quotes: [Quote],
   held: Amount,
+  low: Price?,
 ) -> Shelf {
   require quotes.size >= 2
 
   today = quotes.size - 1
   quote = quotes[today]
-  var shelf = Shelf { ..yesterday, reason: @reason(endings, yesterday, quotes), anchor: held }
+  var shelf = Shelf { ..yesterday, reason: @reason(endings, yesterday, quotes), anchor: held, low }
   if shelf.reason.uses_rate() {
     shelf.anchor = quote.converted
     shelf.rate = quote.rate
   }
 
   shelf.regular = endings.nearest(shelf.anchor)
-  if quote.terms.percent_off is none { shelf.last_offered = shelf.regular }
   if shelf.reason != :frozen {
-    shelf.tag = tag_for(endings, quote.terms, shelf.regular, shelf.last_offered)
+    shelf.tag = tag_for(endings, quote.terms, shelf.regular, low)
   }
 
   if shelf.tag.price != yesterday.tag.price { shelf.changed_on = today }
@@ -227,16 +246,16 @@ pub fn Policy.shelves(self, endings: Endings, currency: Str, quotes: [Quote]) ->
     if is_cut_in_promotion(quotes, day) { result[day].tag.price <= result[day - 1].tag.price }
   }
 
-  // **Honest.** A former price is above today's, and was the price on an earlier day that had no
-  // promotion.
+  // **Honest.** A former price is above today's, and was the price on an earlier day.
   claim every day, shelf in result {
     if shelf.tag.former is some(former) {
-      former > shelf.tag.price and was_offered(former, quotes, result, day)
+      former > shelf.tag.price and was_offered(former, result, day)
     }
   }
 
-  // It's the price on the last such day, and it's shown whenever that's above today's.
-  claim every day, shelf in result { shows_last_offer(shelf.tag, quotes, result, day) }
+  // It's the promotion's 30-day low, and it's shown whenever that's above today's price.
+  claim every day in 0..result.size { has_true_low(quotes, result, day) }
+  claim every shelf in result { shows_low(shelf) }
 
   // **Still, but not stuck.** On an ordinary day, the price follows the rate if the drift has
   // earned that, and otherwise holds.
@@ -282,17 +301,12 @@ pub fn Policy.shelves(self, endings: Endings, currency: Str, quotes: [Quote]) ->
     }
 
     invariant if today > 0 { is_last_change(shelves[today - 1].changed_on, shelves) }
-    invariant if today > 0 and shelves[today - 1].last_offered is some(price) {
-      was_offered(price, quotes, shelves, today)
+    invariant if today > 0 and shelves[today - 1].low is some(low) {
+      was_offered(low, shelves, today)
     }
 
-    invariant every day in 0..today {
-      if is_last_offer(quotes, day, today - 1) {
-        shelves[today - 1].last_offered == shelves[day].tag.price
-      }
-    }
-
-    invariant every day, shelf in shelves { shows_last_offer(shelf.tag, quotes, shelves, day) }
+    invariant every day in 0..today { has_true_low(quotes, shelves, day) }
+    invariant every shelf in shelves { shows_low(shelf) }
 
     invariant every day, shelf in shelves {
       is_priced_from_regular(endings, quotes[day].terms, shelf)
@@ -307,7 +321,8 @@ pub fn Policy.shelves(self, endings: Endings, currency: Str, quotes: [Quote]) ->
     } else {
       yesterday = shelves[today - 1]
       held = yesterday.at_held_rate(currency, quotes[today - 1].terms.cents, quote.terms.cents)
-      @next_shelf(endings, yesterday, quotes[..today + 1], held)
+      low = next_low(shelves, quotes[today - 1].terms, quote.terms)
+      @next_shelf(endings, yesterday, quotes[..today + 1], held, low)
     }
 
     prove if today > 0 {
@@ -363,24 +378,37 @@ spec fn is_against_seller(quotes: [Quote], day: Int, from: Int, to: Int) -> Bool
   (sellers_move < 0 and to > from) or (sellers_move > 0 and to < from)
 }
 
-spec fn was_offered(price: Int, quotes: [Quote], shelves: [Shelf], until: Int) -> Bool {
-  any day in 0..until {
-    quotes[day].terms.percent_off is none and shelves[day].tag.price == price
+spec fn was_offered(price: Int, shelves: [Shelf], until: Int) -> Bool {
+  any day in 0..until { shelves[day].tag.price == price }
+}
+
+// Is `start` the first day of an unbroken run of discounted days that includes `today`?
+spec fn is_promotion_start(quotes: [Quote], start: Int, today: Int) -> Bool {
+  (start == 0 or quotes[start - 1].terms.percent_off is none)
+    and every day in start..today + 1 { quotes[day].terms.percent_off is not none }
+}
+
+spec fn is_low_before(low: Price?, shelves: [Shelf], start: Int) -> Bool {
+  price = low else return start == 0
+  first = max(start - 30, 0)
+  was_paid = any day in first..start { shelves[day].tag.price == price }
+  was_paid and every day in first..start { shelves[day].tag.price >= price }
+}
+
+spec fn has_true_low(quotes: [Quote], shelves: [Shelf], today: Int) -> Bool {
+  if quotes[today].terms.percent_off is none { return shelves[today].low is none }
+  every start in 0..today + 1 {
+    if is_promotion_start(quotes, start, today) {
+      is_low_before(shelves[today].low, shelves, start)
+    }
   }
 }
 
-// Is `day` the last one up to `today` that had no promotion?
-spec fn is_last_offer(quotes: [Quote], day: Int, today: Int) -> Bool {
-  quotes[day].terms.percent_off is none
-    and every later in day + 1..today + 1 { quotes[later].terms.percent_off is not none }
-}
-
-spec fn shows_last_offer(tag: Tag, quotes: [Quote], shelves: [Shelf], today: Int) -> Bool {
-  every day in 0..today + 1 {
-    if is_last_offer(quotes, day, today) {
-      offered = shelves[day].tag.price
-      if offered > tag.price { tag.former == offered } else { tag.former is none }
-    }
+spec fn shows_low(shelf: Shelf) -> Bool {
+  if shelf.low is some(low) and low > shelf.tag.price {
+    shelf.tag.former == low
+  } else {
+    shelf.tag.former is none
   }
 }
 

@@ -81,7 +81,7 @@ test "raising the price in a promotion doesn't raise the former price" {
   expect tags[1..] == [Tag { price: 8799, former: 9999 }, Tag { price: 15_999 }]
 }
 
-test "one promotion's price isn't the next one's former price" {
+test "a change of discount doesn't start a new promotion" {
   expect eager.tags([quote(10_000), sale(10_000, 20), sale(10_000, 50)])[2]
     == Tag { price: 4999, former: 9999 }
 }
@@ -137,4 +137,24 @@ test "the drift that a seller's change left out waits its turn" {
   cut = quote(10_800, cents: 900)
   expect prices(policy.shelves(euros, "EUR", [quote(10_000), cut, cut, cut]))
     == [9999, 8999, 8999, 10_799]
+}
+
+test "the former price is the lowest of exactly 30 days" {
+  (days_since, former) = each((1, 9999), (29, 9999), (30, 10_999))
+  var quotes: List<Quote> = [quote(10_000)]
+  quotes.grow_by(days_since, quote(11_000))
+  quotes.grow_by(40, sale(11_000, 20))
+  expect eager.tags(quotes).last_items(40).all(tag => tag == Tag { price: 8799, former })
+}
+
+test "an earlier promotion's price counts, and is shown only while it's above today's" {
+  tags = eager.tags([
+    quote(10_000),
+    sale(10_000, 20),
+    quote(10_000),
+    sale(10_000, 10),
+    sale(10_000, 20),
+    sale(10_000, 50),
+  ])
+  expect tags[3..] == [Tag { price: 8999 }, Tag { price: 7999 }, Tag { price: 4999, former: 7999 }]
 }

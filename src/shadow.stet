@@ -28,8 +28,19 @@ pub type History {
   // **Honest.** A former price is above today's, and this item was offered at it in this country.
   claim every at, day in @days {
     if day.shelf.tag.former is some(former) {
-      former > day.shelf.tag.price and any earlier in 0..at {
-        @days[earlier].quote.terms.percent_off is none and @days[earlier].shelf.tag.price == former
+      former > day.shelf.tag.price
+        and any earlier in 0..at { @days[earlier].shelf.tag.price == former }
+    }
+  }
+  // A shopper could have paid it in the 30 days before the promotion, and couldn't have paid less.
+  claim every at, day in @days {
+    if day.shelf.tag.former is some(former) {
+      day.quote.terms.percent_off is not none and every eve in 0..at {
+        if is_eve_of_promotion(@days, eve, at) {
+          first = max(eve - 29, 0)
+          was_paid = any earlier in first..eve + 1 { @days[earlier].shelf.tag.price == former }
+          was_paid and every earlier in first..eve + 1 { @days[earlier].shelf.tag.price >= former }
+        }
       }
     }
   }
@@ -51,6 +62,12 @@ pub type History {
           or day.shelf.tag == @days[at - 1].shelf.tag)
     }
   }
+
+// Is `eve` the day before a promotion that's still running on the later day `at`?
+pub spec fn is_eve_of_promotion(days: [Day], eve: Int, at: Int) -> Bool {
+  days[eve].quote.terms.percent_off is none
+    and every later in eve + 1..at + 1 { days[later].quote.terms.percent_off is not none }
+}
 
 fn convert_all(inputs: [Input], currency: Str) -> List<Quote> {
   claim result.size == inputs.size and every at, quote in result {

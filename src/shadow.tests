@@ -58,7 +58,7 @@ fn nearest_right(country: Country, amount: Int) -> Int {
 }
 
 fn model_tags(policy: Policy, country: Country, quotes: [Quote]) -> List<Tag> {
-  var tags = List<Tag>(), rate = 0, anchor = 0, regular = 0, offered = 0
+  var tags = List<Tag>(), rate = 0, anchor = 0, regular = 0, low = 0
   var days_up = 0, days_down = 0, age = 0
   for index, quote in quotes {
     age += 1
@@ -95,9 +95,11 @@ fn model_tags(policy: Policy, country: Country, quotes: [Quote]) -> List<Tag> {
     var tag = Tag { price: regular }
     if quote.terms.percent_off is some(percent) {
       tag.price = first_right(country, regular * (100 - percent) / 100, -1)
-      if offered > tag.price { tag.former = offered }
+      if low > tag.price { tag.former = low }
     } else {
-      offered = regular
+      // This is the low of a promotion that begins tomorrow.
+      low = regular
+      for earlier in tags.last_items(29) { low = min(low, earlier.price) }
     }
 
     if index == 0 or tag.price != tags[index - 1].price { age = 0 }
