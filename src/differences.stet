@@ -1,4 +1,5 @@
 // Finds the days on which the two sides differ, and the changes that led there.
+import ./money { Price }
 import ./shadow { Day, History }
 
 // A run of days, by their positions, on which the price or the former price differs.
@@ -69,6 +70,16 @@ pub fn seller_changed(days: [Day], at: Size) -> Bool {
   proved require at < days.size
 
   at == 0 or days[at].quote.terms != days[at - 1].quote.terms
+}
+
+// Returns the low of a promotion that begins on this day, if it's below the price of the day
+// before.
+pub fn low_to_explain(days: [Day], at: Size) -> Price? {
+  proved require at < days.size
+
+  low = try days[at].shelf.low
+  eve = try days.get(at - 1)
+  if eve.quote.terms.percent_off is none and low < eve.shelf.tag.price { low } else { none }
 }
 
 fn latest_before(end: Size, is_wanted: fn(Size) -> Bool) -> Size? {

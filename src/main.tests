@@ -270,3 +270,32 @@ test "an item that's launched in a promotion has no low to explain" with scenari
       """,
   )
 }
+
+test "a lower price that ended 30 days before a promotion is its low, and is named" with scenarios {
+  expect_listing(
+    "--seed 25 --item kettle --country de --on 2027-11-17",
+    """
+      Kettle in Germany (EUR): differs for 57 days, 2027-09-22 to 2027-11-17
+        date        converted   drift                old     new                why
+        2027-04-01      38.20                      37.99  =  37.99              seller's price is now $42.00
+        2027-06-04      37.60  -1.57%              37.99  =  37.99              old followed the rate; new held (small drift)
+        2027-09-22      38.73  +1.38%              38.99  ≠  37.99              old followed the rate; new held (small drift)
+        2027-10-17      39.37  +3.06%              38.99  ≠  39.49              old held; new followed a lasting drift
+        2027-10-18      39.56  +0.48%              39.99  ≠  39.49              old followed the rate; new held (small drift)
+        2027-10-19      39.31  -0.15%              38.99  ≠  39.49              old followed the rate; new held (small drift)
+        2027-11-04      39.56  +0.48%              39.99  ≠  39.49              old followed the rate; new held (small drift)
+        2027-11-05      39.31  -0.15%              38.99  ≠  39.49              old followed the rate; new held (small drift)
+        2027-11-12      39.64  +0.68%              39.99  ≠  39.49              old followed the rate; new held (small drift)
+        2027-11-15      39.76  +0.99%  31.99 (was 39.99)  ≠  31.49 (was 37.99)  20% off begins; new ignored the drift; new 30-day low is 37.99
+        2027-11-17      40.20  +2.10%  31.99 (was 39.99)  ≠  31.49 (was 37.99)  old held; new held (promotion)
+
+      117 of 321 daily prices differ.
+                                                         old  new
+        price changes                                     31    3
+          from rates alone                                29    1
+          from rates alone, during a promotion             0    0
+        daily prices with an ending that isn't allowed     0    0
+        daily prices whose "was" had never been offered    0    0
+      """,
+  )
+}

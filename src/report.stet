@@ -86,6 +86,10 @@ fn explanation(country: Country, days: [Day], at: Size) -> Text {
   if old_repriced and is_current and amounts_differ(day) { notes.push("rounded differently") }
 
   if new_side_note(reason, is_current) is some(note) { notes.push(note) }
+  if differences.low_to_explain(days, at) is some(low) {
+    notes.push("new {repricing.low_days}-day low is {country.currency.format(low)}")
+  }
+
   notes.join("; ")
 }
 

@@ -84,7 +84,7 @@ test "each reason has its own words, beside the day's amounts in its currency" {
     1,150|+11.54%|1,180|≠|1,080|old followed the rate; new held (drift hasn't lasted)
     1,150|+11.54%|1,180|≠|1,080|old held; new held (changed too recently)
     2,130||2,180|≠|2,080|seller's price is now $20.00; rounded differently
-    2,130|0.00%|1,680 (was 2,180)|≠|1,680|19% off begins
+    2,130|0.00%|1,680 (was 2,180)|≠|1,680|19% off begins; new 30-day low is 980
     2,400|+12.67%|1,980 (was 2,380)|≠|1,680|old followed the rate; new held (promotion)
     1,200||980 (was 1,180)|≠|780 (was 980)|seller's price is now $10.00; new kept the promotion's rate
     1,200|+12.67%|1,180|≠|1,080|promotion ends; new ignored the drift
