@@ -90,8 +90,42 @@ fn latest_before(end: Size, is_wanted: fn(Size) -> Bool) -> Size? {
   none
 }
 
+// Returns the last day before `start` on which the new price became the low that has to be
+// explained then, if there is one.
+fn low_set_on(days: [Day], start: Size) -> Size? {
+  proved require start < days.size
+
+  claim if result is some(at) { at < start }
+  claim every at in 0..start { (result == at) == is_source_of_low(days, at, start) }
+
+  low = try low_to_explain(days, start)
+  latest_before(
+    start,
+    at => days[at].shelf.tag.price == low and (at == 0 or days[at - 1].shelf.tag.price != low),
+  )
+}
+
+// Returns that day for each promotion that the run touches, even one that began before it.
+fn Difference.lows_set_on(self, days: [Day]) -> List<Size> {
+  require @first <= @last < days.size
+
+  claim every at in 0..@last + 1 { result.has(at) == @needs_for_low(days, at) }
+
+  eve = latest_before(@first + 1, at => days[at].quote.terms.percent_off is none) else 0
+  var set_on = List<Size>()
+  for start in eve + 1..@last + 1 {
+    invariant every at in 0..@last + 1 {
+      set_on.has(at) == any done in max(at, eve) + 1..start { is_source_of_low(days, at, done) }
+    }
+
+    if low_set_on(days, start) is some(at) { set_on.push(at) }
+  }
+
+  set_on
+}
+
 // Returns the days that explain a difference, in order: those that set the prices which last
-// agreed, and then every change since.
+// agreed, every change since, and those that set its promotions' lows.
 pub fn Difference.causes(self, days: [Day]) -> List<Size> {
   require @first <= @last < days.size
 
@@ -103,7 +137,10 @@ pub fn Difference.causes(self, days: [Day]) -> List<Size> {
     }
   }
 
-  claim every at in 0..@last + 1 { result.has(at) == @is_caused_on(days, at) }
+  claim every at in 0..@last + 1 {
+    result.has(at) == (@is_caused_on(days, at) or @needs_for_low(days, at))
+  }
+
   claim every at in result { at <= @last }
   claim every index in 1..result.size { result[index - 1] < result[index] }
 
@@ -111,6 +148,7 @@ pub fn Difference.causes(self, days: [Day]) -> List<Size> {
   // on all that the seller has done since.
   old_set_on = latest_before(@first, at => old_changed(days, at)) else 0
   new_set_on = latest_before(@first, at => days[at].shelf.reason.uses_rate()) else 0
+  lows_set_on = @lows_set_on(days)
 
   prove every later in old_set_on + 1..@first { days[later].old_tag == days[later - 1].old_tag }
   prove every later in new_set_on + 1..@first { not days[later].shelf.reason.uses_rate() }
@@ -125,7 +163,7 @@ pub fn Difference.causes(self, days: [Day]) -> List<Size> {
       at == old_set_on or at == new_set_on or (at > new_set_on and seller_changed(days, at))
     }
 
-    if is_cause { causes.push(at) }
+    if is_cause or lows_set_on.has(at) { causes.push(at) }
   }
 
   causes
@@ -143,6 +181,30 @@ spec fn Difference.is_caused_on(self, days: [Day], at: Int) -> Bool {
   new_stands = every later in at + 1..@first { not days[later].shelf.reason.uses_rate() }
   (is_old_change and old_stands)
     or ((is_sellers or days[at].shelf.reason.uses_rate()) and new_stands)
+}
+
+// Did this day set a low that has to be explained, of a promotion with a day in the run?
+spec fn Difference.needs_for_low(self, days: [Day], at: Int) -> Bool {
+  any start in at + 1..@last + 1 {
+    is_source_of_low(days, at, start)
+      and every day in start..@first + 1 { days[day].quote.terms.percent_off is not none }
+  }
+}
+
+// Does a promotion begin on `start` with a low that's below the price of the day before, and is
+// `at` the last day before it on which the new price changed to that low, or was launched at it?
+spec fn is_source_of_low(days: [Day], at: Int, start: Int) -> Bool {
+  low = days[start].shelf.low else return false
+  eve = days[start - 1]
+  eve.quote.terms.percent_off is none
+    and low < eve.shelf.tag.price
+    and is_change_to(days, at, low)
+    and every later in at + 1..start { not is_change_to(days, later, low) }
+}
+
+spec fn is_change_to(days: [Day], at: Int, price: Int) -> Bool {
+  days[at].shelf.tag.price == price
+    and (at == 0 or days[at].shelf.tag.price != days[at - 1].shelf.tag.price)
 }
 
 // **Nothing unexplained.** A reader can follow each side's price from a listed day that set it,

@@ -73,3 +73,46 @@ test "a seller's change is a cause even if no price moved" {
   days = [day_of(1, 2), day_of(1, 2), unseen]
   expect find(days).map(run => run.causes(days)) == [[0, 2]]
 }
+
+fn sale_day(old_price: Price, new_price: Price, low: Price) -> Day {
+  var day = day_of(old_price, new_price, :frozen)
+  day.quote.terms.percent_off = 20
+  day.shelf.low = low
+  day
+}
+
+// Days on which both sides followed the rate to each of these prices.
+fn agreed(prices: [Price]) -> List<Day> { prices.map(price => day_of(price, price, :drift_earned)) }
+
+fn all_causes(days: [Day]) -> List<List<Size>> { find(days).map(run => run.causes(days)) }
+
+test "a low's cause is the last change to it, or the launch" {
+  expect all_causes(agreed([5, 6, 5, 5, 7, 9]) + [sale_day(1, 2, low: 5)]) == [[2, 5, 6]]
+  expect all_causes(agreed([5, 5, 7, 9]) + [sale_day(1, 2, low: 5)]) == [[0, 3, 4]]
+}
+
+test "a low that's the price of the day before needs no cause of its own" {
+  expect all_causes([
+    day_of(4, 5, :launched),
+    day_of(5, 5, :new_dollar_price),
+    sale_day(1, 2, low: 5),
+  ]) == [[0], [1, 2]]
+}
+
+test "a low's cause is listed for a run that begins within its promotion" {
+  expect all_causes(agreed([5, 9]) + [sale_day(2, 2, low: 5), sale_day(1, 2, low: 5)])
+    == [[0, 1, 2, 3]]
+}
+
+test "a low's cause isn't listed for the runs on either side of its promotion" {
+  expect all_causes(agreed([5, 9]) + [day_of(8, 9), sale_day(2, 2, low: 5), day_of(8, 9)])
+    == [[1, 2], [1, 3, 4]]
+}
+
+test "a run through two promotions has the cause of each low, once" {
+  run: List<Day> = [sale_day(1, 8, low: 5), day_of(1, 9), sale_day(1, 8, low: 6)]
+  expect all_causes(agreed([5, 6, 7, 9]) + run) == [[0, 1, 3, 4, 5, 6]]
+
+  again: List<Day> = [sale_day(1, 4, low: 5), day_of(1, 9), sale_day(1, 4, low: 4)]
+  expect all_causes(agreed([5, 7, 9]) + again) == [[0, 2, 3, 4, 5]]
+}

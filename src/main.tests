@@ -299,3 +299,76 @@ test "a lower price that ended 30 days before a promotion is its low, and is nam
       """,
   )
 }
+
+test "a rise on the day before a promotion doesn't raise its former price" with scenarios {
+  expect_listing(
+    "--seed 10 --item kettle --country br --on 2027-11-15",
+    """
+      Kettle in Brazil (BRL): differs for 1 day, 2027-11-15 to 2027-11-15
+        date        converted   drift                  old     new                  why
+        2027-10-19     213.85  -4.19%               215.90  ≠  213.90               old held; new followed a lasting drift
+        2027-11-12     223.81  +4.65%               223.90  ≠  213.90               old followed the rate; new held (drift hasn't lasted)
+        2027-11-14     223.81  +4.65%               223.90  =  223.90               old held; new followed a lasting drift
+        2027-11-15     221.31  -1.11%  176.90 (was 220.90)  ≠  178.90 (was 213.90)  20% off begins; new ignored the drift; new 30-day low is 213.90
+
+      239 of 260 daily prices differ.
+                                                         old  new
+        price changes                                     48    9
+          from rates alone                                46    7
+          from rates alone, during a promotion             0    0
+        daily prices with an ending that isn't allowed     0    0
+        daily prices whose "was" had never been offered    0    0
+      """,
+  )
+}
+
+test "a low has its row even if it isn't shown, and was set months before" with scenarios {
+  expect_listing(
+    "--seed 3 --item kettle --country jp --on 2027-05-05",
+    """
+      Kettle in Japan (JPY): differs for 16 days, 2027-04-20 to 2027-05-05
+        date        converted   drift                old     new    why
+        2027-01-31      5,674  -3.00%              5,680  =  5,680  old held; new followed a lasting drift
+        2027-04-01      6,339                      6,380  =  6,380  seller's price is now $42.00
+        2027-04-19      6,340  +0.01%              6,380  =  6,380  old followed the rate; new held (small drift)
+        2027-04-20      6,286  -0.83%              6,280  ≠  6,380  old followed the rate; new held (small drift)
+        2027-04-29      6,236  -1.62%  5,580 (was 6,280)  ≠  5,680  10% off begins; new ignored the drift; new 30-day low is 5,680
+        2027-04-30      6,275  -1.00%  5,680 (was 6,280)  ≠  5,680  old followed the rate; new held (promotion)
+        2027-05-03      6,226  -1.78%  5,580 (was 6,180)  ≠  5,680  old followed the rate; new held (promotion)
+        2027-05-05      6,194  -2.28%  5,580 (was 6,180)  ≠  5,680  old held; new held (promotion)
+
+      75 of 125 daily prices differ.
+                                                         old  new
+        price changes                                     29    3
+          from rates alone                                27    1
+          from rates alone, during a promotion             2    0
+        daily prices with an ending that isn't allowed     0    0
+        daily prices whose "was" had never been offered    3    0
+      """,
+  )
+}
+
+test "README.md's example is what's printed" with scenarios {
+  expect_listing(
+    "--item headphones --country br --on 2027-11-20",
+    """
+      Headphones in Brazil (BRL): differs for 6 days, 2027-11-15 to 2027-11-20
+        date        converted   drift                  old     new                  why
+        2027-09-26     779.01  -5.41%               778.90  =  778.90               old held; new followed a lasting drift
+        2027-11-05     824.23  +5.80%               823.90  =  823.90               old followed the rate; new followed a lasting drift
+        2027-11-15     819.81  -0.53%  655.90 (was 819.90)  ≠  658.90 (was 778.90)  20% off begins; new ignored the drift; new 30-day low is 778.90
+        2027-11-16     809.59  -1.77%  647.90 (was 809.90)  ≠  658.90 (was 778.90)  old followed the rate; new held (promotion)
+        2027-11-17     801.14  -2.80%  640.90 (was 800.90)  ≠  658.90 (was 778.90)  old followed the rate; new held (promotion)
+        2027-11-18     892.95  +8.33%  713.90 (was 892.90)  ≠  658.90 (was 778.90)  old followed the rate; new held (promotion)
+        2027-11-20     895.20  +8.61%  713.90 (was 892.90)  ≠  658.90 (was 778.90)  old held; new held (promotion)
+
+      226 of 265 daily prices differ.
+                                                         old  new
+        price changes                                     61    8
+          from rates alone                                60    7
+          from rates alone, during a promotion             3    0
+        daily prices with an ending that isn't allowed     0    0
+        daily prices whose "was" had never been offered    4    0
+      """,
+  )
+}

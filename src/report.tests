@@ -153,3 +153,32 @@ test "a price that converted to nothing is listed, with no drift" {
 
     """
 }
+
+// The made-up year has no promotions that are close together, so this test draws the seller's days.
+type SpellDays = Int where 1 <= it <= 35
+type NearHundred = Int where 90 <= it <= 110
+
+data Spell {
+  days: SpellDays,
+  dollars: NearHundred,
+  rate_percent: NearHundred,
+  percent_off: PercentOff?,
+}
+
+test "a reader can find each new former price of a run in an earlier row" (spells: List<Spell>) {
+  var inputs = List<Input>(), repricer = Repricer.new()
+  for spell in spells {
+    day = input(1, spell.rate_percent * 10_000, spell.dollars * 100, spell.percent_off)
+    inputs.grow_by(spell.days, day)
+  }
+
+  days = shadow.run(edit repricer, Policy {}, :kettle, :de, inputs).days
+  for run in differences.find(days) {
+    causes = run.causes(days)
+    for at in run.first..=run.last {
+      if days[at].shelf.tag.former is some(former) {
+        expect causes.any(cause => cause < at and days[cause].shelf.tag.price == former)
+      }
+    }
+  }
+}

@@ -383,7 +383,7 @@ spec fn was_offered(price: Int, shelves: [Shelf], until: Int) -> Bool {
 }
 
 // Is `start` the first day of an unbroken run of discounted days that includes `today`?
-spec fn is_promotion_start(quotes: [Quote], start: Int, today: Int) -> Bool {
+pub spec fn is_promotion_start(quotes: [Quote], start: Int, today: Int) -> Bool {
   (start == 0 or quotes[start - 1].terms.percent_off is none)
     and every day in start..today + 1 { quotes[day].terms.percent_off is not none }
 }
@@ -395,7 +395,7 @@ spec fn is_low_before(low: Price?, shelves: [Shelf], start: Int) -> Bool {
   was_paid and every day in first..start { shelves[day].tag.price >= price }
 }
 
-spec fn has_true_low(quotes: [Quote], shelves: [Shelf], today: Int) -> Bool {
+pub spec fn has_true_low(quotes: [Quote], shelves: [Shelf], today: Int) -> Bool {
   if quotes[today].terms.percent_off is none { return shelves[today].low is none }
   every start in 0..today + 1 {
     if is_promotion_start(quotes, start, today) {
@@ -404,7 +404,7 @@ spec fn has_true_low(quotes: [Quote], shelves: [Shelf], today: Int) -> Bool {
   }
 }
 
-spec fn shows_low(shelf: Shelf) -> Bool {
+pub spec fn shows_low(shelf: Shelf) -> Bool {
   if shelf.low is some(low) and low > shelf.tag.price {
     shelf.tag.former == low
   } else {

@@ -33,17 +33,7 @@ pub type History {
     }
   }
   // A shopper could have paid it in the 30 days before the promotion, and couldn't have paid less.
-  claim every at, day in @days {
-    if day.shelf.tag.former is some(former) {
-      day.quote.terms.percent_off is not none and every eve in 0..at {
-        if is_eve_of_promotion(@days, eve, at) {
-          first = max(eve - 29, 0)
-          was_paid = any earlier in first..eve + 1 { @days[earlier].shelf.tag.price == former }
-          was_paid and every earlier in first..eve + 1 { @days[earlier].shelf.tag.price >= former }
-        }
-      }
-    }
-  }
+  claim every at in 0..@days.size { shows_fair_former(@days, at) }
   // **The seller's way.** A cut never raises that day's regular price, and a rise never lowers it,
   // in a promotion or out of one.
   claim every at in 1..@days.size {
@@ -63,8 +53,18 @@ pub type History {
     }
   }
 
+spec fn shows_fair_former(days: [Day], at: Int) -> Bool {
+  former = days[at].shelf.tag.former else return true
+  days[at].quote.terms.percent_off is not none and any eve in 0..at {
+    first = max(eve - 29, 0)
+    was_paid = any day in first..eve + 1 { days[day].shelf.tag.price == former }
+    was_least = every day in first..eve + 1 { days[day].shelf.tag.price >= former }
+    is_eve_of_promotion(days, eve, at) and was_paid and was_least
+  }
+}
+
 // Is `eve` the day before a promotion that's still running on the later day `at`?
-pub spec fn is_eve_of_promotion(days: [Day], eve: Int, at: Int) -> Bool {
+spec fn is_eve_of_promotion(days: [Day], eve: Int, at: Int) -> Bool {
   days[eve].quote.terms.percent_off is none
     and every later in eve + 1..at + 1 { days[later].quote.terms.percent_off is not none }
 }
@@ -155,7 +155,27 @@ pub fn run(
     days.push(Day { date: input.date, quote: quotes[index], old_tag, shelf: shelves[index] })
   }
 
+  prove every at in 0..days.size { shows_fair_former(days, at) } by {
+    low_is_fair(quotes, shelves, days, at)
+  }
+
   History { item, country, days }
+}
+
+proof fn low_is_fair(quotes: [Quote], shelves: [Shelf], days: [Day], at: Int) {
+  require 0 <= at < days.size and quotes.size == days.size and shelves.size == days.size
+  require every index, day in days { day.quote == quotes[index] and day.shelf == shelves[index] }
+  require repricing.has_true_low(quotes, shelves, at), repricing.shows_low(shelves[at])
+
+  claim shows_fair_former(days, at)
+
+  if shelves[at].tag.former is some(former) {
+    eve = quotes[..at].find_last_where(quote => quote.terms.percent_off is none) else -1
+    prove repricing.is_promotion_start(quotes, eve + 1, at)
+    prove eve >= 0 and is_eve_of_promotion(days, eve, at)
+    prove any day in max(eve - 29, 0)..eve + 1 { days[day].shelf.tag.price == former }
+    prove every day in max(eve - 29, 0)..eve + 1 { days[day].shelf.tag.price >= former }
+  }
 }
 
 // The old module remembers what it's told, so it has to get each day once, and in order.
