@@ -12,12 +12,13 @@ needs the folder main.foreign beside it. With no options, it lists the whole yea
     $ tmp/main --item headphones --country br --on 2027-11-20
     Headphones in Brazil (BRL): differs for 6 days, 2027-11-15 to 2027-11-20
       date        converted   drift                  old     new                  why
+      2027-09-26     779.01  -5.41%               778.90  =  778.90               old held; new followed a lasting drift
       2027-11-05     824.23  +5.80%               823.90  =  823.90               old followed the rate; new followed a lasting drift
-      2027-11-15     819.81  -0.53%  655.90 (was 819.90)  ≠  658.90 (was 823.90)  20% off begins; new ignored the drift
-      2027-11-16     809.59  -1.77%  647.90 (was 809.90)  ≠  658.90 (was 823.90)  old followed the rate; new held (promotion)
-      2027-11-17     801.14  -2.80%  640.90 (was 800.90)  ≠  658.90 (was 823.90)  old followed the rate; new held (promotion)
-      2027-11-18     892.95  +8.33%  713.90 (was 892.90)  ≠  658.90 (was 823.90)  old followed the rate; new held (promotion)
-      2027-11-20     895.20  +8.61%  713.90 (was 892.90)  ≠  658.90 (was 823.90)  old held; new held (promotion)
+      2027-11-15     819.81  -0.53%  655.90 (was 819.90)  ≠  658.90 (was 778.90)  20% off begins; new ignored the drift; new 30-day low is 778.90
+      2027-11-16     809.59  -1.77%  647.90 (was 809.90)  ≠  658.90 (was 778.90)  old followed the rate; new held (promotion)
+      2027-11-17     801.14  -2.80%  640.90 (was 800.90)  ≠  658.90 (was 778.90)  old followed the rate; new held (promotion)
+      2027-11-18     892.95  +8.33%  713.90 (was 892.90)  ≠  658.90 (was 778.90)  old followed the rate; new held (promotion)
+      2027-11-20     895.20  +8.61%  713.90 (was 892.90)  ≠  658.90 (was 778.90)  old held; new held (promotion)
 
     226 of 265 daily prices differ.
                                                        old  new
@@ -27,8 +28,10 @@ needs the folder main.foreign beside it. With no options, it lists the whole yea
       daily prices with an ending that isn't allowed     0    0
       daily prices whose "was" had never been offered    4    0
 
-A table starts with the changes that set the prices which last agreed. It ends on the day that they
-agree again, or on the last day. The totals cover the chosen items and countries up to that last day.
+A table goes back to the changes that set the prices which last agreed. If a promotion's 30-day low is
+below the price on the day before it, the table also has the day that set the low. It ends on the day
+that the prices agree again, or on the last day. The totals cover the chosen items and countries up to
+that last day.
 
 | Option | Meaning | Default |
 |-|-|-|
@@ -52,7 +55,9 @@ It exits with 0 whether or not prices differ, with 2 for a bad option or a missi
 - **Endings.** A price is the nearest allowed one: .49 or .99 in Germany, .50 or .90 in Finland and
   Switzerland, 80 in Japan, .90 in Brazil, and .250, .500, .750 or .950 in Kuwait.
 - **A promotion** freezes the rate. Its discount comes off the regular price, and is rounded down to
-  an ending. The "was" price is the last one offered outside a promotion, if that's higher.
+  an ending. An unbroken run of discounted days is one promotion.
+- **The "was"** is the promotion's 30-day low, if that's above today's price. That's the lowest price
+  in the 30 days before its first day, or in those since the launch, counting earlier sale prices.
 
 The rules are in src/repricing.stet, the year in src/year.stet, and the old module in legacy/repricing.py.
 
@@ -67,7 +72,9 @@ exception or fails a check, and it isn't proved that its own calls of `panic` ar
 - A "was" price is higher than today's, and was that item's price in that country on an earlier day.
 
 **The new rules:**
-- The "was" is the price on the last day with no promotion. It's shown exactly when that's higher.
+- A "was" could really have been paid in that country in the 30 days before the promotion, and none of
+  those days had a lower price. It's shown exactly when that low is above today's price, and never
+  outside a promotion, or in one that has run since the launch.
 - The regular price is Python's conversion of the day's dollar price, at the rate that was last used,
   taken to the nearest ending. A tie goes to the lower one.
 - A sale price is the highest allowed one that gives the discount, or the lowest of all if none does.
@@ -91,18 +98,20 @@ exception or fails a check, and it isn't proved that its own calls of `panic` ar
   it has the old price's last change, the last day that the new one was set from the rate, and all that
   the seller has done since. Neither price moves between its own starting row and the run's end
   without a row.
+- If a run has a day of a promotion whose low is below the price on the day before that promotion, its
+  table has a row for the last day before the promotion on which the new price became the low.
 
 The proofs stop at the text: what's written in a row or a heading, and how rows become a table.
 
 ## What's only tested
 - All of the Python, including conversion, and the made-up year.
 - Reading the options, and their defaults.
-- The text, including the words for each reason, the printed drift, and whether a difference is put
-  down to the drift or to rounding.
+- The text, including the words for each reason, the note that names a 30-day low, the printed drift,
+  and whether a difference is put down to the drift or to rounding.
 - The totals.
 - That `--on` shows the same prices and earlier rows as the whole year does.
 
-A year of new prices is also compared with a separate, plain model.
+Two years of new prices are also compared with a separate, plain model.
 
 At run time, Python's answers are checked to be whole numbers in range, and the totals count each
 side's breaches of the spec's three rules. Python runs in a sandbox, without your files or the network.
