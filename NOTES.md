@@ -1,7 +1,10 @@
 # Notes
 
 ## Open questions
-None.
+- **Should a row name rounding when the low hides it?** If the sale prices agree and the low is below
+  the regular price, the row names only the low, though the regular prices may be rounded differently
+  too. With `--seed 52`, Switzerland's kettle on 15 November has "was 34.90" against "was 33.90", and
+  its new regular price of 35.50 isn't in the row. The alternative is to add "rounded differently".
 
 ## Rules that must always hold
 1. Every price is a whole, positive number of the currency's smallest unit, with an ending that its
