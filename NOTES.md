@@ -1,10 +1,10 @@
 # Notes
 
 ## Open questions
-- **Should a row name rounding when the low hides it?** If the sale prices agree and the low is below
-  the regular price, the row names only the low, though the regular prices may be rounded differently
-  too. With `--seed 52`, Switzerland's kettle on 15 November has "was 34.90" against "was 33.90", and
-  its new regular price of 35.50 isn't in the row. The alternative is to add "rounded differently".
+- **Should a promotion that doesn't move the price restart the rest?** Your own files can have one, which
+  the made-up year can't: an item at 0.49 has no lower ending, and a cut on the day after a promotion
+  can land on the sale price. The rest runs from the last day that the price moved, as rules 4 and 5
+  say, so the rate may then move it a day after the promotion ends. The alternative is to rest anyway.
 
 ## Rules that must always hold
 1. Every price is a whole, positive number of the currency's smallest unit, with an ending that its
@@ -19,6 +19,11 @@
 7. The reason that the report gives for changing or holding a new price is the true one.
 8. A seller's cut never raises that day's regular price, and a seller's rise never lowers it, in a
    promotion or out of one.
+9. A day's prices never depend on the order of my files' lines, or on a rate, price or promotion that
+   starts later.
+10. If I apply the published lines in order, my shelf shows exactly the report's new price and "was" on
+    every day.
+11. My files get either a refusal or prices that keep all of these rules, never a crash.
 
 ## Other rules
 The owner has settled these:
@@ -30,6 +35,7 @@ The owner has settled these:
   has to wait its turn after that.
 - Apart from a 30-day low's row, causes go back only to the changes that set the prices which last
   agreed. So a row can say "changed too recently" of a change that its table doesn't show.
+- A row needn't name rounding that a low hides.
 
 A promotion's 30-day low:
 - It's the lowest new price in the 30 days before the promotion's first day, and it's shown as the
@@ -40,6 +46,16 @@ A promotion's 30-day low:
 - A low that's below the price on the day before the promotion is explained, even if no "was" is shown.
   The first day's reason ends by naming it. Each table whose run includes a day of the promotion has a
   row for the last day before the promotion on which the new price changed to it or was launched at it.
+
+The files of `--data`:
+- A number is digits, perhaps with a point and more digits. So `.5`, `5.`, `+5`, `1e3` and `1,000` are
+  refused, and so is a decimal too many, even a zero. Leading zeros are accepted.
+- Nothing is trimmed, and case matters in headers and codes. A line of spaces or commas isn't empty.
+- Empty lines may come before the header. A promotions.csv may have only its header, but not less.
+- Only the first fault is named, going through rates.csv, prices.csv and promotions.csv in that order.
+- An item is on sale, and so needs a rate, on every day from its launch, even in a promotion.
+- A line that repeats the dollar price which already stands isn't a seller's change.
+- A promotion may cover days or countries in which its item isn't on sale, and does nothing there.
 
 The rest:
 - A price differs if either the price or its "was" does.
