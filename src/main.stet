@@ -1,7 +1,7 @@
 // shadow-prices [OPTIONS]
 //
 // Runs the old repricing module and the new rules through a made-up year, and lists where they
-// differ.
+// differ, or the new prices to publish.
 must only panic explicitly
 
 import cli
@@ -9,6 +9,7 @@ import time
 import ./differences { Difference }
 import ./legacy { Repricer }
 import ./markets { Country }
+import ./publish
 import ./report
 import ./repricing { Policy, Threshold, WaitDays }
 import ./shadow
@@ -26,6 +27,7 @@ data Options {
   drift: Threshold = repricing.default_threshold,  // the drift that can earn a change, in percent
   confirm: WaitDays = repricing.default_confirm_days,  // the days in a row that it has to last
   rest: WaitDays = repricing.default_rest_days,  // the days that a price holds after a change
+  publish: Bool,  // print only the changes of the new prices, as CSV, or with --on that day's list
 }
 
 Options is cli.Cli {
@@ -112,24 +114,42 @@ spec fn was_printed(history: shadow.History, run: Difference) -> Bool {
   }
 }
 
+fn Options.print_report(self, histories: [shadow.History]) {
+  claim every history in histories { Options.print_differences(self, history) returned _ }
+
+  for at, history in histories {
+    invariant every done in 0..at { Options.print_differences(self, histories[done]) returned _ }
+
+    @print_differences(history)
+  }
+
+  Console.print(summary.text(histories).trim_end())
+}
+
+fn Options.print_changes(self, histories: [shadow.History]) {
+  lines = if @on is none {
+    publish.all_changes(histories)
+  } else {
+    publish.latest_changes(histories)
+  }
+
+  Console.print(publish.text(lines))
+}
+
 fn main() -> u8 {
-  // The differences of every history are printed, for the options that the user gave.
+  // Every history is reported or published, for the options that the user gave.
   claim cli.read<Options>(_, _, _, _, _) called
   claim after cli.read<Options>(_, _, _, _, _) returned options {
     last Options.histories(options) returned histories
-      and every history in histories { Options.print_differences(options, history) returned _ }
+      and if options.publish {
+        Options.print_changes(options, histories) returned _
+      } else {
+        Options.print_report(options, histories) returned _
+      }
   }
 
   options = cli.read<Options>("shadow-prices") catch e { return cli.report(e) }
   histories = options.histories()
-  for at, history in histories {
-    invariant every done in 0..at {
-      Options.print_differences(options, histories[done]) returned _
-    }
-
-    options.print_differences(history)
-  }
-
-  Console.print(summary.text(histories).trim_end())
+  if options.publish { options.print_changes(histories) } else { options.print_report(histories) }
   0
 }

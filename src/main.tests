@@ -372,3 +372,34 @@ test "README.md's example is what's printed" with scenarios {
       """,
   )
 }
+
+test "the made-up year's changes can be published" with scenarios {
+  expect_listing(
+    "--item headphones --country br --publish",
+    """
+      date,item,country,currency,price,was
+      2027-03-01,headphones,br,BRL,802.90,
+      2027-04-05,headphones,br,BRL,841.90,
+      2027-05-21,headphones,br,BRL,874.90,
+      2027-06-05,headphones,br,BRL,828.90,
+      2027-07-09,headphones,br,BRL,785.90,
+      2027-08-08,headphones,br,BRL,823.90,
+      2027-09-26,headphones,br,BRL,778.90,
+      2027-11-05,headphones,br,BRL,823.90,
+      2027-11-15,headphones,br,BRL,658.90,778.90
+      2027-11-26,headphones,br,BRL,614.90,778.90
+      2027-12-01,headphones,br,BRL,768.90,
+      2027-12-15,headphones,br,BRL,848.90,
+      """,
+  )
+}
+
+test "a day's price list has each item's latest line" with scenarios {
+  expect_listing(
+    "--item headphones --country br --publish --on 2027-11-25",
+    """
+      date,item,country,currency,price,was
+      2027-11-15,headphones,br,BRL,658.90,778.90
+      """,
+  )
+}

@@ -36,6 +36,9 @@ pub fn Currency.format(self, amount: Size) -> Text {
   if @places == 0 { whole } else { "{whole}.{(amount % unit).zero_pad(@places)}" }
 }
 
+// The same for a program to read, such as 1234.99.
+pub fn Currency.format_plain(self, amount: Size) -> Text { @format(amount).replace(",", "") }
+
 pub fn format_dollars(cents: Cents) -> Text {
   "${(cents / 100).with_commas()}.{(cents % 100).zero_pad(2)}"
 }
@@ -45,3 +48,4 @@ expect Currency.eur.format(123_499) == "1,234.99"
 expect Currency.eur.format(5) == "0.05"
 expect Currency.jpy.format(5980) == "5,980"
 expect Currency.kwd.format(12_050) == "12.050"
+expect Currency.kwd.format_plain(1_234_567_050) == "1234567.050"
