@@ -58,7 +58,8 @@ fn Options.chosen(self) -> List<(Item, Country)> {
 }
 
 fn Options.histories(self) -> List<shadow.History> {
-  claim result.map(history => (history.item, history.country)) == @chosen()
+  claim result.map(history => (history.item, history.country))
+    == @chosen().map(((item, country)) => (item.label(), country))
 
   // Nothing else is run, since the old module would remember it.
   claim shadow.run.calls.size == result.size
@@ -68,7 +69,8 @@ fn Options.histories(self) -> List<shadow.History> {
     policy.threshold == @drift
       and policy.confirm_days == @confirm
       and policy.rest_days == @rest
-      and last year.inputs(@seed, item, country) returned whole_year
+      and last year.inputs(@seed, made_up, country) returned whole_year
+      and item == made_up.label()
       and inputs == whole_year.filter(input => @on is not some(last_day) or input.date <= last_day)
   }
 
@@ -76,7 +78,7 @@ fn Options.histories(self) -> List<shadow.History> {
   var repricer = Repricer.new(), histories = List<shadow.History>()
   for (item, country) in @chosen() {
     inputs = year.inputs(@seed, item, country).filter(input => input.date <= (@on else input.date))
-    histories.push(shadow.run(edit repricer, policy, item, country, inputs))
+    histories.push(shadow.run(edit repricer, policy, item.label(), country, inputs))
   }
 
   histories

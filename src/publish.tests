@@ -1,7 +1,8 @@
 import ./legacy { Repricer }
 import ./money { Cents, PercentOff }
 import ./repricing { Policy, Terms }
-import ./year { Input, Item }
+import ./shadow { Input }
+import ./year { Item }
 
 // The days begin on 1 January, and a dollar always buys one unit.
 fn history_of(item: Item, country: Country, days: [(Cents, PercentOff?)]) -> History {
@@ -14,7 +15,7 @@ fn history_of(item: Item, country: Country, days: [(Cents, PercentOff?)]) -> His
     })
   }
 
-  shadow.run(edit repricer, Policy {}, item, country, inputs)
+  shadow.run(edit repricer, Policy {}, item.label(), country, inputs)
 }
 
 test "the header is printed even if nothing has launched" {
@@ -61,7 +62,7 @@ test "a shelf that follows the lines shows each day's new tag" (
   var repricer = Repricer.new(), histories = List<History>()
   for country in [Country.jp, Country.kw] {
     histories.push(
-      shadow.run(edit repricer, policy, item, country, year.inputs(seed, item, country))
+      shadow.run(edit repricer, policy, item.label(), country, year.inputs(seed, item, country))
     )
   }
 

@@ -2,7 +2,8 @@ import ./legacy { Repricer }
 import ./markets
 import ./money { Cents, PercentOff, Rate }
 import ./repricing { Policy }
-import ./year { Input }
+import ./shadow { Input }
+import ./year { Item }
 
 fn input(day: Int, rate: Rate, cents: Cents = 10_000, percent_off: PercentOff? = none) -> Input {
   Input { date: year.date(1, day), terms: Terms { cents, percent_off }, rate }
@@ -10,8 +11,13 @@ fn input(day: Int, rate: Rate, cents: Cents = 10_000, percent_off: PercentOff? =
 
 fn listed(inputs: [Input]) -> Text {
   var repricer = Repricer.new()
-  history =
-    shadow.run(edit repricer, Policy { confirm_days: 2, rest_days: 3 }, :kettle, :de, inputs)
+  history = shadow.run(
+    edit repricer,
+    Policy { confirm_days: 2, rest_days: 3 },
+    Item.kettle.label(),
+    :de,
+    inputs,
+  )
   differences.find(history.days).map(run => difference_text(history, run)).join("")
 }
 
@@ -72,7 +78,7 @@ test "each reason has its own words, beside the day's amounts in its currency" {
   ]
   var repricer = Repricer.new()
   policy = Policy { confirm_days: 2, rest_days: 3 }
-  days = shadow.run(edit repricer, policy, :kettle, :jp, inputs).days
+  days = shadow.run(edit repricer, policy, Item.kettle.label(), :jp, inputs).days
   expect Reason.all.all(reason => days.any(day => day.shelf.reason == reason))
   expect List.filled_by(days.size, at => row(:jp, days, at)[1..].join("|")).join("\n") == """
     980||980|=|980|launched at $10.00
@@ -118,18 +124,18 @@ test "a former price that's rounded differently is put down to rounding" {
 test "a promotion's start or end blames the drift if it mattered, and else the rounding" (
   seed: Int,
   policy: Policy,
-  item: year.Item,
+  item: Item,
   country: markets.Country,
 ) {
   var repricer = Repricer.new()
   inputs = year.inputs(seed, item, country)
-  days = shadow.run(edit repricer, policy, item, country, inputs).days
+  days = shadow.run(edit repricer, policy, item.label(), country, inputs).days
   for at, day in days {
     if day.shelf.reason != :promotion_changed { continue }
 
     var fresh = Repricer.new()
     steady = [Input { ..inputs[at - 1], rate: inputs[at].rate }, inputs[at]]
-    replayed = shadow.run(edit fresh, policy, item, country, steady).days[1]
+    replayed = shadow.run(edit fresh, policy, item.label(), country, steady).days[1]
     drift_mattered =
       replayed.shelf.tag.price != day.shelf.tag.price or replayed.shelf.regular != day.shelf.regular
 
@@ -172,7 +178,7 @@ test "a reader can find each new former price of a run in an earlier row" (spell
     inputs.grow_by(spell.days, day)
   }
 
-  days = shadow.run(edit repricer, Policy {}, :kettle, :de, inputs).days
+  days = shadow.run(edit repricer, Policy {}, Item.kettle.label(), :de, inputs).days
   for run in differences.find(days) {
     causes = run.causes(days)
     for at in run.first..=run.last {

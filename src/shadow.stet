@@ -2,9 +2,14 @@
 import time { Date }
 import ./legacy { Legacy, Repricer, was_converted }
 import ./markets { Country }
-import ./money { Tag }
-import ./repricing { Policy, Quote, Shelf }
-import ./year { Input, Item }
+import ./money { Rate, Tag }
+import ./repricing { Policy, Quote, Shelf, Terms }
+
+// An item's name, and its title in the report's headings.
+pub data Label { name: Text, title: Text }
+
+// All that either side is told about an item in a country on one day.
+pub data Input { date: Date, terms: Terms, rate: Rate }
 
 // What each side did on one day.
 pub data Day { date: Date, quote: Quote, old_tag: Tag, shelf: Shelf }
@@ -12,7 +17,7 @@ pub data Day { date: Date, quote: Quote, old_tag: Tag, shelf: Shelf }
 // One item's days in one country, from its launch there. The spec's three rules are on the type, so
 // that they hold for whatever the command lists or counts.
 pub type History {
-  pub readonly item: Item,
+  pub readonly item: Label,
   pub readonly country: Country,
   pub readonly days: List<Day>,
 }
@@ -91,7 +96,7 @@ fn convert_all(inputs: [Input], currency: Str) -> List<Quote> {
 pub fn run(
   edit repricer: Repricer,
   policy: Policy,
-  item: Item,
+  item: Label,
   country: Country,
   inputs: [Input],
 ) -> History {
@@ -179,7 +184,7 @@ proof fn low_is_fair(quotes: [Quote], shelves: [Shelf], days: [Day], at: Int) {
 }
 
 // The old module remembers what it's told, so it has to get each day once, and in order.
-spec fn were_published(item: Item, country: Country, inputs: [Input], days: [Day]) -> Bool {
+spec fn were_published(item: Label, country: Country, inputs: [Input], days: [Day]) -> Bool {
   calls = Repricer.publish.calls
   calls.size == days.size and every at, call in calls {
     call.args.item == item.name

@@ -1,4 +1,4 @@
-import ./repricing { Terms }
+import ./year { Item }
 
 test "both sides get the same days, and the new one uses Python's conversion" {
   var repricer = Repricer.new()
@@ -6,14 +6,15 @@ test "both sides get the same days, and the new one uses Python's conversion" {
     Input { date: year.date(1, 1), terms: Terms { cents: 3900 }, rate: 920_000 },
     Input { date: year.date(1, 2), terms: Terms { cents: 3900 }, rate: 950_000 },
   ]
-  days = run(edit repricer, Policy {}, :kettle, :de, inputs).days
+  days = run(edit repricer, Policy {}, Item.kettle.label(), :de, inputs).days
   expect days.map(day => day.date) == [year.date(1, 1), year.date(1, 2)]
   expect days.map(day => day.quote.converted) == [3588, 3705]
   expect days.map(day => day.old_tag.price) == [3599, 3699]
   expect days.map(day => day.shelf.tag.price) == [3599, 3599]
 
   Legacy.convert.answer_next(5000)
-  expect run(edit repricer, Policy {}, :kettle, :fi, inputs).days[0].shelf.tag.price == 4990
+  expect run(edit repricer, Policy {}, Item.kettle.label(), :fi, inputs).days[0].shelf.tag.price
+    == 4990
 }
 
 test "a seller's cut in a promotion costs what Python makes of it at the frozen rate" {
@@ -24,7 +25,7 @@ test "a seller's cut in a promotion costs what Python makes of it at the frozen 
     Input { date: year.date(1, 2), terms: Terms { ..cut, percent_off: 20 }, rate: 990_000 },
     Input { date: year.date(1, 3), terms: cut, rate: 990_000 },
   ]
-  days = run(edit repricer, Policy {}, :headphones, :de, inputs).days
+  days = run(edit repricer, Policy {}, Item.headphones.label(), :de, inputs).days
   expect Legacy.convert(13_900, 944_200, "EUR") == 13_124
   expect days.map(day => day.shelf.tag.price) == [14_049, 10_449, 13_099]
 }
@@ -119,7 +120,7 @@ test "the new prices for a whole year agree with the model" {
   seed = each(7, 51)  // The second has a cut that keeps its last rate.
   var repricer = Repricer.new()
   for item in Item.all {
-    days = run(edit repricer, policy, item, country, year.inputs(seed, item, country)).days
+    days = run(edit repricer, policy, item.label(), country, year.inputs(seed, item, country)).days
     expect days.map(day => day.shelf.tag) == model_tags(policy, country, days.map(day => day.quote))
   }
 }

@@ -2,7 +2,8 @@ import ./legacy { Repricer }
 import ./markets { Country }
 import ./money { PercentOff, Rate }
 import ./repricing { Policy, Terms }
-import ./year { Input, Item }
+import ./shadow { Input }
+import ./year { Item }
 
 fn input(day: Int, rate: Rate, percent_off: PercentOff? = none) -> Input {
   Input { date: year.date(1, day), terms: Terms { cents: 10_000, percent_off }, rate }
@@ -17,7 +18,7 @@ test "each of the old module's faults is counted" {
     input(4, 1_100_000, 20),
   ]
   histories = [Country.de, Country.fi].map(
-    country => shadow.run(edit repricer, Policy {}, :kettle, country, inputs)
+    country => shadow.run(edit repricer, Policy {}, Item.kettle.label(), country, inputs)
   )
   expect text(histories) == """
     6 of 8 daily prices differ.
@@ -38,7 +39,8 @@ test "in any year, the new side breaks no rule" (
   country: Country,
 ) {
   var repricer = Repricer.new(), tally = Tally {}
-  history = shadow.run(edit repricer, policy, item, country, year.inputs(seed, item, country))
+  history =
+    shadow.run(edit repricer, policy, item.label(), country, year.inputs(seed, item, country))
   tally.add(country.endings(), history.days, day => day.shelf.tag)
   expect tally.bad_endings == 0 and tally.promotion_changes == 0 and tally.false_formers == 0
 }

@@ -4,6 +4,7 @@ import time { Date }
 import ./markets { Country }
 import ./money { Cents, Currency, PercentOff, Rate }
 import ./repricing { Terms }
+import ./shadow { Input, Label }
 
 pub const number = 2027
 
@@ -14,8 +15,7 @@ pub table Item | title: Str {
   bicycle      | "Bicycle"
 }
 
-// All that either side is told about an item in a country on one day.
-pub data Input { date: Date, terms: Terms, rate: Rate }
+pub fn Item.label(self) -> Label { Label { name: @name, title: @title } }
 
 pub fn date(month: time.Month, day: time.Day) -> Date {
   proved require day <= time.days_in_month(number, month)
