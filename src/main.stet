@@ -1,37 +1,44 @@
 // shadow-prices [OPTIONS]
 //
-// Runs the old repricing module and the new rules through a made-up year, and lists where they
-// differ, or the new prices to publish.
+// Runs the old repricing module and the new rules through a made-up year or the owner's own files,
+// and lists where they differ, or the new prices to publish.
 must only panic explicitly
 
 import cli
-import time
+import io
+import system
+import time { Date }
 import ./differences { Difference }
 import ./legacy { Repricer }
 import ./markets { Country }
 import ./publish
 import ./report
 import ./repricing { Policy, Threshold, WaitDays }
-import ./shadow
+import ./shadow { Label }
+import ./sheets
+import ./source { Source }
 import ./summary
-import ./year { Item }
+import ./year
 
-type DayOfYear = time.Date where it.year == year.number, "has to be in 2027"
-
-// Lists where the old module's prices and the new ones differ in a made-up year, and why.
+// Lists where the old module's prices and the new ones differ, and why.
 data Options {
-  seed: Int = 1,  // picks the year's exchange rates
-  item: Item?,  // list only this item
+  data: cli.File?,  // run on its rates.csv, prices.csv and promotions.csv, and not a made-up 2027
+  seed: Int?,  // picks the made-up year's exchange rates (1 by default)
+  item: cli.AnyText?,  // list only this item
   country: Country?,  // list only this country
-  on: DayOfYear?,  // stop on this day of 2027, and list only what differs then
+  on: Date?,  // stop on this day, and list only what differs then
   drift: Threshold = repricing.default_threshold,  // the drift that can earn a change, in percent
   confirm: WaitDays = repricing.default_confirm_days,  // the days in a row that it has to last
   rest: WaitDays = repricing.default_rest_days,  // the days that a price holds after a change
   publish: Bool,  // print only the changes of the new prices, as CSV, or with --on that day's list
 }
+  where data is none or seed is none, "--seed can't be used with --data",
+    data is not none or on is not some(day) or day.year == year.number, "--on: has to be in 2027",
+    on is not some(day) or sheets.allows_date(day), "--on: has to be in the years 2000 to 2099"
 
 Options is cli.Cli {
-  item as "--item",
+  data as "--data FOLDER",
+  item as "--item NAME",
   country as "--country",
   on as "--on DATE",
   drift as "--drift PERCENT",
@@ -39,46 +46,53 @@ Options is cli.Cli {
   rest as "--rest DAYS"
 }
 
-const all_pairs: List<(Item, Country)> =
-  Country.all.flat_map(country => Item.all.map(item => (item, country)))
+fn Options.read_source(self) -> Source {
+  if @data is some(folder) { source.read_folder(folder.path()) } else { :made_up(@seed else 1) }
+}
 
-fn Options.chosen(self) -> List<(Item, Country)> {
+fn Options.wants(self, item: Label) -> Bool { @item is not some(name) or name.text() == item.name }
+
+fn Options.chosen(self, items: [Label]) -> List<(Label, Country)> {
   // No pair is left out, and none comes twice, which the old module's memory would notice.
   claim every country: Country {
-    every item: Item {
-      is_chosen = (@item else item) == item and (@country else country) == country
-      result.count_of((item, country)) == if is_chosen { 1 } else { 0 }
+    every item: Label {
+      is_chosen =
+        (@item is not some(name) or name.text() == item.name) and (@country else country) == country
+      result.count_of((item, country)) == if is_chosen { items.count_of(item) } else { 0 }
     }
   }
 
-  all_pairs.filter(
-    ((item, country)) => (@item is none or @item == item)
-      and (@country is none or @country == country)
-  )
+  Country.all
+    .flat_map(country => items.map(item => (item, country)))
+    .filter(((item, country)) => @wants(item) and (@country is none or @country == country))
 }
 
-fn Options.histories(self) -> List<shadow.History> {
-  claim result.map(history => (history.item, history.country))
-    == @chosen().map(((item, country)) => (item.label(), country))
+fn Options.histories(self, from: Source) -> List<shadow.History> {
+  claim if succeeds {
+    result.map(history => (history.item, history.country)) == @chosen(from.items())
+  }
 
   // Nothing else is run, since the old module would remember it.
-  claim shadow.run.calls.size == result.size
+  claim if succeeds { shadow.run.calls.size == result.size }
 
   // Each is made with the user's settings, from that item's days there, through the day of --on.
   claim before shadow.run(_, policy, item, country, inputs) {
     policy.threshold == @drift
       and policy.confirm_days == @confirm
       and policy.rest_days == @rest
-      and last year.inputs(@seed, made_up, country) returned whole_year
-      and item == made_up.label()
-      and inputs == whole_year.filter(input => @on is not some(last_day) or input.date <= last_day)
+      and last Source.inputs(from, item, country, last_day) returned inputs
+      and last_day == (@on else from.last_day())
   }
+
+  pairs = @chosen(from.items())
+  last_day = @on else from.last_day()
+  if from.first_gap(pairs, last_day) is some(gap) { fail gap }
 
   policy = Policy { threshold: @drift, confirm_days: @confirm, rest_days: @rest }
   var repricer = Repricer.new(), histories = List<shadow.History>()
-  for (item, country) in @chosen() {
-    inputs = year.inputs(@seed, item, country).filter(input => input.date <= (@on else input.date))
-    histories.push(shadow.run(edit repricer, policy, item.label(), country, inputs))
+  for (item, country) in pairs {
+    inputs = from.inputs(item, country, last_day)
+    histories.push(shadow.run(edit repricer, policy, item, country, inputs))
   }
 
   histories
@@ -138,20 +152,47 @@ fn Options.print_changes(self, histories: [shadow.History]) {
   Console.print(publish.text(lines))
 }
 
+table unknown_item_message(from: Source) -> LogLine {
+  :made_up(_) => "--item has to be one of notebook, kettle, headphones, bicycle"
+  :own(_)     => "--item has to be a name in prices.csv"
+}
+
+fn refuse(why: Str) -> u8 { io.report(2, "shadow-prices: {system.unquoted_line(why)}") }
+
 fn main() -> u8 {
-  // Every history is reported or published, for the options that the user gave.
+  // Every history is reported or published, for the options that the user gave, unless the run is
+  // refused. Then nothing is printed.
   claim cli.read<Options>(_, _, _, _, _) called
   claim after cli.read<Options>(_, _, _, _, _) returned options {
-    last Options.histories(options) returned histories
-      and if options.publish {
-        Options.print_changes(options, histories) returned _
-      } else {
-        Options.print_report(options, histories) returned _
-      }
+    if result == 2 {
+      Console.print never called
+    } else {
+      last Options.read_source(options) returned from
+        and last Options.histories(options, from) returned histories
+        and if options.publish {
+          Options.print_changes(options, histories) returned _
+        } else {
+          Options.print_report(options, histories) returned _
+        }
+    }
   }
 
   options = cli.read<Options>("shadow-prices") catch e { return cli.report(e) }
-  histories = options.histories()
+  from = options.read_source() catch e {
+    return match e {
+      io.Error(error) => refuse("{error.unquoted()}")
+      sheets.Fault(fault) => refuse(fault.message())
+    }
+  }
+
+  if not from.items().any(item => options.wants(item)) {
+    return cli.report(cli.invalid("shadow-prices", unknown_item_message(from)))
+  }
+
+  histories = options.histories(from) catch gap {
+    return refuse("no {gap.currency.code} rate stands on {Date.from_day_number(gap.day)}")
+  }
+
   if options.publish { options.print_changes(histories) } else { options.print_report(histories) }
   0
 }

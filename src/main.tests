@@ -1,5 +1,5 @@
 // These tests run the real main, with the real Python, on a simulated machine.
-import server/scenarios { CommandResult, run_command }
+import server/scenarios { CommandResult, run_command, write_file }
 
 fn with_tool(scene: fn()) { scenarios.run(main, autostart: false, scene) }
 
@@ -136,11 +136,11 @@ test "a day lists the whole year's runs that cover it, as they stood then" with 
   })
 }
 
-fn expect_listing(args: Str, listing: Str) {
-  with_tool(() => {
-    expect run_command(args) == CommandResult { exit_code: 0, stdout: "{listing}\n" }
-  })
+fn expect_output(args: Str, output: Str) {
+  expect run_command(args) == CommandResult { exit_code: 0, stdout: "{output}\n" }
 }
+
+fn expect_listing(args: Str, listing: Str) { with_tool(() => expect_output(args, listing)) }
 
 test "a cut keeps the last rate, and its table goes back to the day that took that rate"
     with scenarios {
@@ -402,4 +402,291 @@ test "a day's price list has each item's latest line" with scenarios {
       2027-11-15,headphones,br,BRL,658.90,778.90
       """,
   )
+}
+
+test "the owner's own files are reported" with scenarios {
+  with_tool(() => {
+    write_file(
+      "shop/rates.csv",
+      "\u{feff}\"date\",\"currency\",\"rate\"\r\n2026-01-05,EUR,0.96\r\n2025-12-19,EUR,0.92\r\n\r\n\"2025-12-29\",\"EUR\",\"0.955\"\r\n2026-01-16,EUR,0.99\r\n2026-01-20,EUR,0.962\r\n",
+    )
+    write_file(
+      "shop/prices.csv",
+      """
+        date,item,country,dollars
+        2025-12-20,desk-lamp,de,100
+        """,
+    )
+    write_file(
+      "shop/promotions.csv",
+      """
+        first,last,item,country,percent
+        2026-01-15,2026-01-18,desk-lamp,de,25
+        2026-01-06,2026-01-07,*,*,10
+        """,
+    )
+    expect_output(
+      "--data shop",
+      """
+        desk-lamp in Germany (EUR): differs for 23 days, 2025-12-29 to 2026-01-20
+          date        converted   drift                old     new                why
+          2025-12-20      92.00                      91.99  =  91.99              launched at $100.00
+          2025-12-29      95.50  +3.80%              95.99  ≠  91.99              old followed the rate; new held (drift hasn't lasted)
+          2026-01-03      95.50  +3.80%              95.99  ≠  95.49              old held; new followed a lasting drift
+          2026-01-06      96.00  +0.52%  85.99 (was 95.99)  ≠  85.49 (was 91.99)  10% off begins; new ignored the drift; new 30-day low is 91.99
+          2026-01-08      96.00  +0.52%              95.99  ≠  95.49              promotion ends; new ignored the drift
+          2026-01-15      96.00  +0.52%  71.99 (was 95.99)  ≠  71.49 (was 85.49)  25% off begins; new ignored the drift; new 30-day low is 85.49
+          2026-01-16      99.00  +3.66%  73.99 (was 98.99)  ≠  71.49 (was 85.49)  old followed the rate; new held (promotion)
+          2026-01-19      99.00  +3.66%              98.99  ≠  95.49              promotion ends; new ignored the drift
+          2026-01-20      96.20  +0.73%              95.99  ≠  95.49              old followed the rate; new held (small drift)
+
+        23 of 32 daily prices differ.
+                                                           old  new
+          price changes                                      7    5
+            from rates alone                                 3    1
+            from rates alone, during a promotion             1    0
+          daily prices with an ending that isn't allowed     0    0
+          daily prices whose "was" had never been offered    3    0
+        """,
+    )
+  })
+}
+
+test "the owner's own files are published, in full or for one day" with scenarios {
+  with_tool(() => {
+    write_file(
+      "shop/rates.csv",
+      """
+        date,currency,rate
+        2028-02-25,EUR,0.92
+        2028-02-25,CHF,0.88
+        2028-02-25,JPY,150
+        2028-02-25,BRL,5.4
+        2028-02-25,KWD,0.307
+        2028-03-06,EUR,0.93
+        2028-03-06,CHF,0.87
+        2028-03-06,JPY,151.25
+        2028-03-06,BRL,5.5
+        2028-03-06,KWD,0.3071
+        """,
+    )
+    write_file(
+      "shop/prices.csv",
+      """
+        date,item,country,dollars
+        2028-03-05,mug,*,14
+        2028-02-26,mug,jp,15
+        2028-02-26,mug,*,12.5
+        2028-02-26,TV_55,jp,1299.99
+        2028-04-01,sofa,de,800
+        """,
+    )
+    write_file(
+      "shop/promotions.csv",
+      """
+        first,last,item,country,percent
+        2028-02-29,2028-02-29,mug,jp,30
+        2028-02-28,2028-03-01,*,jp,10
+        2028-03-02,2028-03-02,TV_55,*,15
+        2028-02-20,2028-02-27,mug,kw,20
+        """,
+    )
+    expect_output(
+      "--data shop --publish",
+      """
+        date,item,country,currency,price,was
+        2028-02-26,mug,de,EUR,11.49,
+        2028-02-26,mug,fi,EUR,11.50,
+        2028-02-26,mug,ch,CHF,10.90,
+        2028-02-26,TV_55,jp,JPY,194980,
+        2028-02-26,mug,jp,JPY,2280,
+        2028-02-26,mug,br,BRL,67.90,
+        2028-02-26,mug,kw,KWD,2.950,
+        2028-02-28,TV_55,jp,JPY,175480,194980
+        2028-02-28,mug,jp,JPY,1980,2280
+        2028-02-28,mug,kw,KWD,3.750,
+        2028-02-29,mug,jp,JPY,1580,2280
+        2028-03-01,mug,jp,JPY,1980,2280
+        2028-03-02,TV_55,jp,JPY,165680,194980
+        2028-03-02,mug,jp,JPY,2280,
+        2028-03-03,TV_55,jp,JPY,194980,
+        2028-03-05,mug,de,EUR,12.99,
+        2028-03-05,mug,fi,EUR,12.90,
+        2028-03-05,mug,ch,CHF,12.50,
+        2028-03-05,mug,jp,JPY,2080,
+        2028-03-05,mug,br,BRL,75.90,
+        2028-03-05,mug,kw,KWD,4.250,
+        """,
+    )
+    expect_output(
+      "--data shop --on 2028-02-29 --publish",
+      """
+        date,item,country,currency,price,was
+        2028-02-26,mug,de,EUR,11.49,
+        2028-02-26,mug,fi,EUR,11.50,
+        2028-02-26,mug,ch,CHF,10.90,
+        2028-02-26,mug,br,BRL,67.90,
+        2028-02-28,TV_55,jp,JPY,175480,194980
+        2028-02-28,mug,kw,KWD,3.750,
+        2028-02-29,mug,jp,JPY,1580,2280
+        """,
+    )
+  })
+}
+
+test "the smallest and largest numbers are priced, up to the last date" with scenarios {
+  with_tool(() => {
+    write_file(
+      "shop/rates.csv",
+      """
+        date,currency,rate
+        2099-12-29,KWD,0.000001
+        2099-12-30,KWD,1000
+        """,
+    )
+    write_file(
+      "shop/prices.csv",
+      """
+        date,item,country,dollars
+        2099-12-29,pin,kw,0.01
+        2099-12-30,yacht,kw,1000000
+        """,
+    )
+    expect_output(
+      "--data shop --on 2099-12-31",
+      """
+        pin in Kuwait (KWD): differs for 2 days, 2099-12-30 to 2099-12-31
+          date        converted  drift     old     new    why
+          2099-12-29      0.000          0.250  =  0.250  launched at $0.01
+          2099-12-30     10.000         10.250  ≠  0.250  old followed the rate; new held (drift hasn't lasted)
+          2099-12-31     10.000         10.250  ≠  0.250  old held; new held (drift hasn't lasted)
+
+        yacht in Kuwait (KWD): differs for 2 days, 2099-12-30 to 2099-12-31
+          date                converted  drift                old     new              why
+          2099-12-30  1,000,000,000.000         1,000,000,000.250  ≠  999,999,999.950  launched at $1,000,000.00; rounded differently
+          2099-12-31  1,000,000,000.000  0.00%  1,000,000,000.250  ≠  999,999,999.950  old held; new held (small drift)
+
+        4 of 5 daily prices differ.
+                                                           old  new
+          price changes                                      1    0
+            from rates alone                                 1    0
+            from rates alone, during a promotion             0    0
+          daily prices with an ending that isn't allowed     0    0
+          daily prices whose "was" had never been offered    0    0
+        """,
+    )
+  })
+}
+
+fn expect_refusal(args: Str, why: Str) {
+  expect run_command(args) == CommandResult { exit_code: 2, stderr: "shadow-prices: {why}\n" }
+}
+
+// The yen has no rate on 12 May.
+fn write_shop_with_gap() {
+  write_file(
+    "shop/rates.csv",
+    """
+      date,currency,rate
+      2026-05-01,EUR,0.92
+      2026-05-01,JPY,150
+      2026-05-12,EUR,0.92
+      2026-05-13,JPY,150
+      """,
+  )
+  write_file(
+    "shop/prices.csv",
+    """
+      date,item,country,dollars
+      2026-05-01,mug,de,12.50
+      2026-05-01,mug,jp,12.50
+      """,
+  )
+}
+
+test "a day with no rate is refused, unless the run ends before it" with scenarios {
+  with_tool(() => {
+    write_shop_with_gap()
+    expect_refusal("--data shop", "no JPY rate stands on 2026-05-12")
+    expect_output(
+      "--data shop --on 2026-05-11 --publish",
+      """
+        date,item,country,currency,price,was
+        2026-05-01,mug,de,EUR,11.49,
+        2026-05-01,mug,jp,JPY,1880,
+        """,
+    )
+  })
+}
+
+test "the day that's named is the earliest, among the chosen items and countries" with scenarios {
+  with_tool(() => {
+    write_shop_with_gap()
+    write_file("shop/prices.csv", "date,item,country,dollars\n2026-05-01,a,de,1\n2026-05-01,b,jp,1")
+    expect_refusal("--data shop --on 2026-06-01", "no JPY rate stands on 2026-05-12")
+    expect_refusal("--data shop --on 2026-06-01 --country de", "no EUR rate stands on 2026-05-23")
+    expect_refusal("--data shop --on 2026-06-01 --item a", "no EUR rate stands on 2026-05-23")
+  })
+}
+
+test "a bad line is refused even if the run wouldn't use it" with scenarios {
+  with_tool(() => {
+    write_shop_with_gap()
+    write_file(
+      "shop/prices.csv",
+      """
+        date,item,country,dollars
+        2026-05-01,mug,jp,12.50
+
+        2026-05-01,mug,de,12.50
+        2026-05-01,mug,jp,13
+        """,
+    )
+    expect_refusal(
+      "--data shop --country de --publish",
+      "prices.csv:5: an earlier line has the same date, item and country",
+    )
+  })
+}
+
+test "a file that can't be read or has no data is named" with scenarios {
+  with_tool(() => {
+    expect_refusal("--data shop", "shop/rates.csv: no such file or folder")
+    write_file("shop/rates.csv", "date,currency,rate\n")
+    expect_refusal("--data shop", "shop/prices.csv: no such file or folder")
+    write_file("shop/prices.csv", "")
+    expect_refusal("--data shop", "rates.csv has no data")
+
+    write_shop_with_gap()
+    write_file("shop/promotions.csv/inside", "")
+    expect_refusal("--data shop", "shop/promotions.csv: it's a folder")
+  })
+}
+
+test "options that don't fit the files are refused" with scenarios {
+  with_tool(() => {
+    write_shop_with_gap()
+    expect_refusal("--data shop --seed 1", "--seed can't be used with --data (see --help)")
+    expect_refusal("--data shop --item Mug", "--item has to be a name in prices.csv (see --help)")
+    for day in ["1999-12-31", "2100-01-01"] {
+      expect_refusal(
+        "--data shop --on {day}",
+        "--on: has to be in the years 2000 to 2099 (see --help)",
+      )
+    }
+  })
+}
+
+test "an item is named as written, even like an option or a made-up item" with scenarios {
+  with_tool(() => {
+    write_shop_with_gap()
+    write_file(
+      "shop/prices.csv",
+      "date,item,country,dollars\n2026-05-01,-h,fi,9\n2026-05-01,kettle,fi,9",
+    )
+    for name in ["-h", "kettle"] {
+      expect headings(run_command("--data shop --item {name}"))
+        == ["{name} in Finland (EUR): differs for 13 days, 2026-05-01 to 2026-05-13"]
+    }
+  })
 }
