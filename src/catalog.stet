@@ -31,6 +31,12 @@ pub fn Catalog.items(self) -> List<Text> { @prices.keys().sorted() }
 pub fn Catalog.last_rate_day(self) -> DayNumber? { @rates.keys().map(key => key.0).max() }
 
 fn Catalog.rate_on(self, currency: Currency, today: DayNumber) -> Rate? {
+  claim if result is some(rate) {
+    @is_rate_on(currency, today, rate)
+  } else {
+    @lacks_rate(currency, today)
+  }
+
   for age in 0..rate_days + 1 {
     day = try DayNumber.of(today - age)
     if @rates.get((day, currency)) is some(rate) { return rate }
@@ -40,6 +46,11 @@ fn Catalog.rate_on(self, currency: Currency, today: DayNumber) -> Rate? {
 }
 
 fn launch_day(prices: Prices, country: Country) -> DayNumber? {
+  claim if result is some(launch) { has_line(prices, country, launch) }
+  claim every day: DayNumber {
+    if has_line(prices, country, day) { result is some(launch) and launch <= day }
+  }
+
   prices.keys().filter(key => key.1 is none or key.1 == country).map(key => key.0).min()
 }
 
@@ -63,8 +74,18 @@ fn Catalog.discounts(
 ) -> List<PercentOff?> {
   proved require first <= last
 
+  claim result.size == last - first + 1
+  claim every at, percent_off in result {
+    is_deepest(@promotions, item, country, first + at, percent_off)
+  }
+
   var deepest: List<PercentOff?> = List.filled(last - first + 1, none)
-  for promotion in @promotions {
+  for index, promotion in @promotions {
+    invariant deepest.size == last - first + 1
+    invariant every at, percent_off in deepest {
+      is_deepest(@promotions[..index], item, country, first + at, percent_off)
+    }
+
     if not promotion.covers(item, country) { continue }
     for at in max(promotion.first, first) - first..min(promotion.last, last) - first + 1 {
       if deepest[at] is not some(percent_off) or percent_off < promotion.percent_off {
@@ -79,6 +100,36 @@ fn Catalog.discounts(
 // Returns an input for each day from the item's launch in this country through `last_day`. It fails
 // with the first of those days that has no rate.
 pub fn Catalog.inputs(self, item: Str, country: Country, last_day: DayNumber) -> List<Input> {
+  claim if succeeds {
+    every at, input in result {
+      input.date.day_number() == last_day - result.size + 1 + at
+        and @is_true_input(item, country, input)
+    }
+  }
+
+  claim if succeeds {
+    every day: DayNumber {
+      if day <= last_day {
+        @is_on_sale(item, country, day) == (day > last_day - result.size)
+      }
+    }
+  }
+
+  claim if succeeds {
+    every day: DayNumber {
+      if day <= last_day { not @is_gap(item, country, day) }
+    }
+  }
+
+  claim if fails Gap(gap) {
+    gap.day <= last_day
+      and gap.currency == country.currency
+      and @is_gap(item, country, gap.day)
+      and every day: DayNumber {
+        if day < gap.day { not @is_gap(item, country, day) }
+      }
+  }
+
   prices = @prices.get(item) else return []
   launch = launch_day(prices, country) else return []
   if launch > last_day { return [] }
@@ -87,6 +138,15 @@ pub fn Catalog.inputs(self, item: Str, country: Country, last_day: DayNumber) ->
   var cents = price_set_on(prices, country, launch) else panic("a launch has a price")
   var inputs = List<Input>()
   for at, percent_off in @discounts(item, country, launch, last_day) {
+    invariant inputs.size == at and is_price_on(prices, country, launch + max(at - 1, 0), cents)
+    invariant every done, input in inputs {
+      input.date.day_number() == launch + done and @is_true_input(item, country, input)
+    }
+
+    invariant every done: DayNumber {
+      if launch <= done < launch + at { not @lacks_rate(currency, done) }
+    }
+
     day = launch + at
     cents = price_set_on(prices, country, day) else cents
     rate = @rate_on(currency, day) else fail Gap { day, currency }
@@ -98,4 +158,105 @@ pub fn Catalog.inputs(self, item: Str, country: Country, last_day: DayNumber) ->
   }
 
   inputs
+}
+
+spec fn Catalog.is_true_input(self, item: Str, country: Country, input: Input) -> Bool {
+  today = input.date.day_number()
+  prices = @prices.get(item) else return false
+  @is_rate_on(country.currency, today, input.rate)
+    and is_price_on(prices, country, today, input.terms.cents)
+    and is_deepest(@promotions, item, country, today, input.terms.percent_off)
+}
+
+spec fn Catalog.is_rate_on(self, currency: Currency, today: Int, rate: Rate) -> Bool {
+  any day: DayNumber {
+    today - 10 <= day <= today and @rates.get((day, currency)) == rate and every later: DayNumber {
+      if day < later <= today { not @rates.has((later, currency)) }
+    }
+  }
+}
+
+spec fn Catalog.lacks_rate(self, currency: Currency, today: Int) -> Bool {
+  every day: DayNumber {
+    if today - 10 <= day <= today { not @rates.has((day, currency)) }
+  }
+}
+
+spec fn has_line(prices: Prices, country: Country, day: DayNumber) -> Bool {
+  prices.has((day, country)) or prices.has((day, none))
+}
+
+spec fn is_price_on(prices: Prices, country: Country, today: Int, cents: Cents) -> Bool {
+  any day: DayNumber {
+    winner: Country? = if prices.has((day, country)) { country } else { none }
+    day <= today and prices.get((day, winner)) == cents and every later: DayNumber {
+      if day < later <= today { not has_line(prices, country, later) }
+    }
+  }
+}
+
+spec fn Catalog.is_on_sale(self, item: Str, country: Country, today: Int) -> Bool {
+  prices = @prices.get(item) else return false
+  any day: DayNumber { day <= today and has_line(prices, country, day) }
+}
+
+pub spec fn Catalog.is_gap(self, item: Str, country: Country, today: Int) -> Bool {
+  @is_on_sale(item, country, today) and @lacks_rate(country.currency, today)
+}
+
+spec fn Promotion.applies(self, item: Str, country: Country, today: Int) -> Bool {
+  @first <= today <= @last
+    and (@item is not some(name) or name == item)
+    and (@country else country) == country
+}
+
+spec fn is_deepest(
+  lines: [Promotion],
+  item: Str,
+  country: Country,
+  today: Int,
+  percent_off: PercentOff?,
+) -> Bool {
+  is_offered = percent_off is none or any line in lines {
+    line.applies(item, country, today) and line.percent_off == percent_off
+  }
+
+  is_offered and every line in lines {
+    if line.applies(item, country, today) {
+      percent_off is some(deepest) and line.percent_off <= deepest
+    }
+  }
+}
+
+// **No order, and no future.** If two catalogs have the same lines that start by some day, in any
+// order, they give the same input for that day, whatever starts later and wherever their runs end.
+pub proof fn only_earlier_lines_matter(
+  a: Catalog,
+  b: Catalog,
+  item: Str,
+  country: Country,
+  from_a: Input,
+  from_b: Input,
+) {
+  require a.is_true_input(item, country, from_a), b.is_true_input(item, country, from_b)
+  require from_a.date == from_b.date
+  require a.has_early_lines_of(b, item, from_a.date.day_number())
+  require b.has_early_lines_of(a, item, from_a.date.day_number())
+
+  claim from_a == from_b
+  claim every day: DayNumber {
+    if day <= from_a.date.day_number() {
+      a.is_on_sale(item, country, day) == b.is_on_sale(item, country, day)
+    }
+  }
+}
+
+spec fn Catalog.has_early_lines_of(self, other: Catalog, item: Str, today: Int) -> Bool {
+  has_rates = every key, rate in other.rates { key.0 > today or @rates.get(key) == rate }
+  has_promotions = every line in other.promotions { line.first > today or @promotions.has(line) }
+  has_prices = other.prices.get(item) is not some(theirs) or every key, cents in theirs {
+    key.0 > today or (@prices.get(item) is some(ours) and ours.get(key) == cents)
+  }
+
+  has_rates and has_promotions and has_prices
 }

@@ -8,6 +8,7 @@ import cli
 import io
 import system
 import time { Date }
+import ./catalog
 import ./differences { Difference }
 import ./legacy { Repricer }
 import ./markets { Country }
@@ -47,29 +48,68 @@ Options is cli.Cli {
 }
 
 fn Options.read_source(self) -> Source {
+  claim if @data is none {
+    succeeds and result is :made_up(seed) and seed == (@seed else 1)
+  }
+
   if @data is some(folder) { source.read_folder(folder.path()) } else { :made_up(@seed else 1) }
 }
 
 fn Options.wants(self, item: Label) -> Bool { @item is not some(name) or name.text() == item.name }
 
 fn Options.chosen(self, items: [Label]) -> List<(Label, Country)> {
+  proved require source.have_own_names(items)
+
   // No pair is left out, and none comes twice, which the old module's memory would notice.
   claim every country: Country {
-    every item: Label {
-      is_chosen =
-        (@item is not some(name) or name.text() == item.name) and (@country else country) == country
-      result.count_of((item, country)) == if is_chosen { items.count_of(item) } else { 0 }
+    every item in items {
+      if @is_chosen(item, country) { result.has((item, country)) }
     }
   }
 
-  Country.all
-    .flat_map(country => items.map(item => (item, country)))
-    .filter(((item, country)) => @wants(item) and (@country is none or @country == country))
+  claim every pair in result { items.has(pair.0) and @is_chosen(pair.0, pair.1) }
+  claim every at, pair in result {
+    every earlier in 0..at {
+      result[earlier].0.name != pair.0.name or result[earlier].1 != pair.1
+    }
+  }
+
+  var pairs = List<(Label, Country)>()
+  for done, country in Country.all {
+    invariant every pair in pairs { Int(pair.1) < done }
+    invariant every earlier: Country {
+      every item in items {
+        if Int(earlier) < done and @is_chosen(item, earlier) { pairs.has((item, earlier)) }
+      }
+    }
+
+    for at, item in items {
+      invariant every pair in pairs {
+        Int(pair.1) < done or (pair.1 == country and items[..at].has(pair.0))
+      }
+
+      invariant every earlier in items[..at] {
+        if @is_chosen(earlier, country) { pairs.has((earlier, country)) }
+      }
+
+      if @wants(item) and (@country is none or @country == country) { pairs.push((item, country)) }
+    }
+  }
+
+  pairs
+}
+
+spec fn Options.is_chosen(self, item: Label, country: Country) -> Bool {
+  (@item is not some(name) or name.text() == item.name) and (@country else country) == country
 }
 
 fn Options.histories(self, from: Source) -> List<shadow.History> {
   claim if succeeds {
     result.map(history => (history.item, history.country)) == @chosen(from.items())
+  }
+
+  claim if succeeds {
+    publish.are_apart(result) and every history in result { history.is_in_order() }
   }
 
   // Nothing else is run, since the old module would remember it.
@@ -81,7 +121,14 @@ fn Options.histories(self, from: Source) -> List<shadow.History> {
       and policy.confirm_days == @confirm
       and policy.rest_days == @rest
       and last Source.inputs(from, item, country, last_day) returned inputs
-      and last_day == (@on else from.last_day())
+      and if @on is some(day) { last_day == day } else { Source.last_day(from) returned last_day }
+  }
+
+  // It fails only for the earliest missing rate.
+  claim if fails catalog.Gap(gap) {
+    last Source.first_gap(from, pairs, _) returned first
+      and first == gap
+      and pairs == @chosen(from.items())
   }
 
   pairs = @chosen(from.items())
@@ -143,6 +190,20 @@ fn Options.print_report(self, histories: [shadow.History]) {
 }
 
 fn Options.print_changes(self, histories: [shadow.History]) {
+  proved require publish.are_apart(histories), every history in histories { history.is_in_order() }
+
+  // Only the CSV is printed: every change, or with --on the latest ones.
+  claim Console.print.calls.size == 1
+  claim before Console.print(printed) {
+    last publish.text(lines) returned text
+      and printed == text
+      and if @on is none {
+        publish.all_changes(histories) returned lines
+      } else {
+        publish.latest_changes(histories) returned lines
+      }
+  }
+
   lines = if @on is none {
     publish.all_changes(histories)
   } else {
@@ -176,6 +237,17 @@ fn main() -> u8 {
         }
     }
   }
+
+  // It's refused only for its files, an unknown item or a missing rate.
+  claim after cli.read<Options>(_, _, _, _, _) returned options {
+    Options.read_source(options) called
+  }
+
+  claim after Options.read_source(options) returned from {
+    if from.items().any(item => options.wants(item)) { Options.histories(options, from) called }
+  }
+
+  claim after Options.histories(_, _) returned _ { result == 0 }
 
   options = cli.read<Options>("shadow-prices") catch e { return cli.report(e) }
   from = options.read_source() catch e {

@@ -58,6 +58,18 @@ pub type History {
     }
   }
 
+pub spec fn History.is_in_order(self) -> Bool {
+  every at, day in @days {
+    every earlier in 0..at { @days[earlier].date.day_number() < day.date.day_number() }
+  }
+}
+
+pub spec fn are_in_order(inputs: [Input]) -> Bool {
+  every at, input in inputs {
+    every earlier in 0..at { inputs[earlier].date.day_number() < input.date.day_number() }
+  }
+}
+
 spec fn shows_fair_former(days: [Day], at: Int) -> Bool {
   former = days[at].shelf.tag.former else return true
   days[at].quote.terms.percent_off is not none and any eve in 0..at {

@@ -1,6 +1,6 @@
 // Where the items and their days come from: the made-up year, or the owner's own files.
 import io
-import time { Date }
+import time { Date, DayNumber }
 import ./catalog { Catalog, Gap }
 import ./markets { Country }
 import ./shadow { Input, Label }
@@ -21,13 +21,33 @@ pub fn read_folder(folder: Path) -> Source {
 
 // Returns the items in the report's order.
 pub fn Source.items(self) -> List<Label> {
+  claim have_own_names(result)
+  claim every label: Label {
+    result.has(label) == match self {
+      :made_up(_) => any item: Item { label == item.label() }
+      :own(catalog) => catalog.prices.has(label.name) and label.title == label.name
+    }
+  }
+
   match self {
     :made_up(_) => Item.all.map(item => item.label())
     :own(catalog) => catalog.items().map(name => Label { name, title: name })
   }
 }
 
+pub spec fn have_own_names(items: [Label]) -> Bool {
+  every at, item in items {
+    every earlier in 0..at { items[earlier].name != item.name }
+  }
+}
+
 pub fn Source.last_day(self) -> Date {
+  claim match self {
+    :made_up(_) => result == Date { year: 2027, month: 12, day: 31 }
+    :own(catalog) => catalog.rates.keys().any(key => key.0 == result.day_number())
+      and catalog.rates.keys().all(key => key.0 <= result.day_number())
+  }
+
   match self {
     :made_up(_) => year.date(12, 31)
     :own(catalog) => Date.from_day_number(catalog.last_rate_day() else panic("rates.csv has data"))
@@ -36,6 +56,20 @@ pub fn Source.last_day(self) -> Date {
 
 // Returns an input for each day from the item's launch in this country through `last_day`.
 pub fn Source.inputs(self, item: Label, country: Country, last_day: Date) -> List<Input> {
+  claim if succeeds { shadow.are_in_order(result) }
+  claim if succeeds and self is :made_up(seed) {
+    last year.inputs(seed, made_up, country) returned whole_year
+      and made_up.name == item.name
+      and result == whole_year.filter(input => input.date <= last_day)
+  }
+
+  claim if succeeds and self is :own(catalog) {
+    last Catalog.inputs(catalog, name, country, day) returned inputs
+      and name == item.name
+      and day == last_day.day_number()
+      and result == inputs
+  }
+
   match self {
     :made_up(seed) => {
       made_up = Item.from_name(item.name) else panic("the item is one of this source's")
@@ -47,6 +81,22 @@ pub fn Source.inputs(self, item: Label, country: Country, last_day: Date) -> Lis
 
 // Returns the earliest day on which any of these pairs has no rate.
 pub fn Source.first_gap(self, pairs: [(Label, Country)], last_day: Date) -> Gap? {
+  claim if self is :own(own) {
+    every pair in pairs {
+      every day: DayNumber {
+        if day <= last_day.day_number() and own.is_gap(pair.0.name, pair.1, day) {
+          result is some(first) and first.day <= day
+        }
+      }
+    }
+  }
+
+  claim if result is some(first) {
+    self is :own(own) and first.day <= last_day.day_number() and any pair in pairs {
+      own.is_gap(pair.0.name, pair.1, first.day) and pair.1.currency == first.currency
+    }
+  }
+
   :own(catalog) = self else return none
   var earliest: Gap? = none
   for (item, country) in pairs {

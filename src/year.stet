@@ -87,6 +87,8 @@ fn shock(currency: Currency, today: Date) -> Int {
 // Returns a rate for each day of the year. It wanders on weekdays, and is pulled gently back to
 // where it began, which keeps it within a Rate's range. Whole numbers make a seed repeat exactly.
 fn rates(seed: Int, currency: Currency) -> List<(Date, Rate)> {
+  claim every at, day in result { day.0.day_number() == date(1, 1).day_number() + at }
+
   (first_rate, largest_move) = behavior(currency)
   var rng = random.stream(seed, Int(currency)), level = 0, days = List<(Date, Rate)>()
   for today in date(1, 1).through(date(12, 31)) {
@@ -102,6 +104,8 @@ fn rates(seed: Int, currency: Currency) -> List<(Date, Rate)> {
 
 // Returns an input for each day from the country's opening to the end of the year.
 pub fn inputs(seed: Int, item: Item, country: Country) -> List<Input> {
+  claim shadow.are_in_order(result)
+
   rates(seed, country.currency)
     .filter(((today, _)) => today >= opening_date(country))
     .map(((today, rate)) => Input { date: today, terms: terms(item, country, today), rate })
