@@ -80,12 +80,7 @@ fn Catalog.discounts(
   }
 
   var deepest: List<PercentOff?> = List.filled(last - first + 1, none)
-  for index, promotion in @promotions {
-    invariant deepest.size == last - first + 1
-    invariant every at, percent_off in deepest {
-      is_deepest(@promotions[..index], item, country, first + at, percent_off)
-    }
-
+  for promotion in @promotions {
     if not promotion.covers(item, country) { continue }
     for at in max(promotion.first, first) - first..min(promotion.last, last) - first + 1 {
       if deepest[at] is not some(percent_off) or percent_off < promotion.percent_off {

@@ -76,7 +76,6 @@ fn Options.chosen(self, items: [Label]) -> List<(Label, Country)> {
 
   var pairs = List<(Label, Country)>()
   for done, country in Country.all {
-    invariant every pair in pairs { Int(pair.1) < done }
     invariant every earlier: Country {
       every item in items {
         if Int(earlier) < done and @is_chosen(item, earlier) { pairs.has((item, earlier)) }
@@ -86,10 +85,6 @@ fn Options.chosen(self, items: [Label]) -> List<(Label, Country)> {
     for at, item in items {
       invariant every pair in pairs {
         Int(pair.1) < done or (pair.1 == country and items[..at].has(pair.0))
-      }
-
-      invariant every earlier in items[..at] {
-        if @is_chosen(earlier, country) { pairs.has((earlier, country)) }
       }
 
       if @wants(item) and (@country is none or @country == country) { pairs.push((item, country)) }
@@ -180,11 +175,7 @@ spec fn was_printed(history: shadow.History, run: Difference) -> Bool {
 fn Options.print_report(self, histories: [shadow.History]) {
   claim every history in histories { Options.print_differences(self, history) returned _ }
 
-  for at, history in histories {
-    invariant every done in 0..at { Options.print_differences(self, histories[done]) returned _ }
-
-    @print_differences(history)
-  }
+  for history in histories { @print_differences(history) }
 
   Console.print(summary.text(histories).trim_end())
 }

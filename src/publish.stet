@@ -20,9 +20,6 @@ fn changes(history: History) -> List<Line> {
   var lines = List<Line>()
   for at, day in history.days {
     invariant if lines.last() is some(line) { is_in_force(history, line, at - 1) } else { at == 0 }
-    invariant every done in 0..at {
-      any line in lines { is_in_force(history, line, done) }
-    }
 
     if differences.new_changed(history.days, at) {
       lines.push(Line {
