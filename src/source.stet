@@ -12,10 +12,12 @@ pub type Source = made_up(seed: Int) | own(Catalog)
 pub fn read_folder(folder: Path) -> Source {
   rates = io.read("{folder}/rates.csv")
   prices = io.read("{folder}/prices.csv")
-  promotions = io.read("{folder}/promotions.csv") catch io.Error { reason: :missing, .. } {
-    return :own(sheets.parse(rates, prices, none))
-  }
 
+  // A broken link exists, so it's refused, and doesn't pass for a shop with no promotions.
+  path: Path = "{folder}/promotions.csv"
+  if not io.exists(path) { return :own(sheets.parse(rates, prices, none)) }
+
+  promotions = io.read(path)
   :own(sheets.parse(rates, prices, promotions[..]))
 }
 

@@ -22,3 +22,17 @@ code=0
 "$PROGRAM" --country xx 2> err || code=$?
 test "$code" = 2
 grep -q -- --country err
+
+# A file may be a link to somewhere else, but a broken link isn't an absent promotions.csv.
+mkdir shop
+printf 'date,currency,rate\n2027-03-01,EUR,1\n' > shared-rates.csv
+printf 'date,item,country,dollars\n2027-03-01,mug,de,10\n' > shop/prices.csv
+ln -s ../shared-rates.csv shop/rates.csv
+"$PROGRAM" --data shop --publish | grep -qx '2027-03-01,mug,de,EUR,9.99,'
+
+ln -s ../gone.csv shop/promotions.csv
+code=0
+"$PROGRAM" --data shop --publish > out 2> err || code=$?
+test "$code" = 2
+test ! -s out
+grep -q promotions.csv err
