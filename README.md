@@ -2,8 +2,9 @@
 
 A marketplace's older Python module converts dollar prices, and reprices whenever the result moves
 by 1%. This command shadows it. It keeps Python's conversion, makes its own decision to reprice,
-feeds both sides a made-up 2027 (four items in six countries), and lists each run of days on which
-their prices differ, with the changes that led there.
+feeds both sides a made-up 2027 (four items in six countries) or your own prices and rates, and lists
+each run of days on which their prices differ, with the changes that led there. It can also list the
+new prices to publish.
 
 ## Running it
 `stet build` writes tmp/main. The build needs Python 3.11 or later and a C compiler, and the program
@@ -35,16 +36,54 @@ that last day.
 
 | Option | Meaning | Default |
 |-|-|-|
-| `--item NAME` | notebook, kettle, headphones or bicycle | all |
+| `--data FOLDER` | run on your own files | the made-up year |
+| `--publish` | print only the new prices' changes, as CSV | |
+| `--item NAME` | a name from prices.csv, or without `--data` notebook, kettle, headphones or bicycle | all |
 | `--country NAME` | de, fi, ch, jp, br or kw | all |
 | `--on DATE` | stop on this day, and list only what differs then | |
-| `--seed N` | picks the year's exchange rates | 1 |
+| `--seed N` | picks the made-up year's exchange rates, so it's refused with `--data` | 1 |
 | `--drift PERCENT` | the drift that can earn a change | 3 |
 | `--confirm DAYS` | the days in a row that it has to last, on one side | 5 |
 | `--rest DAYS` | the days that a price holds after any change | 14 |
 
-It exits with 0 whether or not prices differ, with 2 for a bad option or a missing main.foreign, with
-101 if it panics or can't write its output, and with 141 if its reader closes the pipe.
+It exits with 0 whether or not prices differ, with 2 for a bad option, refused files or a missing
+main.foreign, with 101 if it panics or can't write its output, with 102 if memory runs out, and with 141
+if its reader closes the pipe.
+
+## Your own files
+`--data FOLDER` reads three CSV files there. Each has its header, and then lines in any order. Quoted
+fields, CRLF, a byte-order mark and empty lines are accepted. Dates look like 2027-03-01, in the years
+2000 to 2099. A country is one of the six codes, or `*` for all.
+
+- **rates.csv** has `date,currency,rate`. The currency is BRL, CHF, EUR, JPY or KWD. The rate is what a
+  dollar buys: above 0 and at most 1000, with up to six decimals. It stands until that currency's next
+  rate, but for at most 10 days after its date.
+- **prices.csv** has `date,item,country,dollars`. A name is 1 to 40 ASCII letters, digits, `-` or `_`, and
+  case matters. Dollars run from 0.01 to 1000000, with up to two decimals. An item launches in a country
+  on the earliest line that covers it there, and each day has the price of the latest such line so far.
+  On one date, a named country beats `*`.
+- **promotions.csv**, which may be absent, has `first,last,item,country,percent`. Both days are included.
+  The item is one in prices.csv, or `*`, and the percent is whole, from 1 to 99. Where lines overlap, the
+  deepest discount applies. Lines that touch or overlap make one promotion.
+
+The run ends on `--on`, or else on the latest date in rates.csv. Within each country, items go in ASCII
+order. It prints no prices, and says why on standard error, if:
+- a file can't be read, or rates.csv or prices.csv has no data;
+- any header or line is bad, which it names like `rates.csv:3`. That includes a promotion that ends before
+  it starts, a second rate for a date and currency, and a second price for a date, item and country;
+- a chosen item is on sale in a chosen country on a day with no rate. It names the earliest such day.
+
+A year of 500 items in six countries takes about 8 seconds and 200 MB, or 20 seconds and 400 MB if every
+price changes daily. Both grow with the number of daily prices, which are all kept in memory.
+
+## Publishing
+`--publish` prints a line for each launch, and for each day on which a new price or its "was" changes.
+Lines go by date, and then in the report's order. With `--on`, it prints only each item's latest line in
+each country, which gives that day's price list.
+
+    $ tmp/main --item headphones --country br --publish --on 2027-11-25
+    date,item,country,currency,price,was
+    2027-11-15,headphones,br,BRL,658.90,778.90
 
 ## The new rules
 - **Drift** is the gap between today's conversion and the one that the price was set from. The price
@@ -101,11 +140,27 @@ exception or fails a check, and it isn't proved that its own calls of `panic` ar
 - If a run has a day of a promotion whose low is below the price on the day before that promotion, its
   table has a row for the last day before the promotion on which the new price became the low.
 
-The proofs stop at the text: what's written in a row or a heading, and how rows become a table.
+**Your files,** once their lines have been read:
+- An item has every day from its launch to the run's end, each with the rate, the dollar price and the
+  discount that are described above.
+- Those three never depend on the order of the lines, or on a line that starts later.
+- A run is refused for a missing rate exactly when a chosen item needs it, and for the earliest such day.
+  A refused run prints no prices.
+
+**Publishing:**
+- If you apply the lines in order, each item shows the report's new price and "was" in each country, on
+  every day from its launch. The lines go by date, and each is a launch or a real change.
+- With `--on`, each item has just its latest line in each country where it has launched.
+
+The proofs stop at the text: what's written in a row, a heading, a published line or a refusal, and how
+rows become a table.
 
 ## What's only tested
 - All of the Python, including conversion, and the made-up year.
 - Reading the options, and their defaults.
+- Reading your files: which lines are refused, and that the others are read as written, in any order.
+- That neither side's pricing looks at a later day's rate, dollar price or discount.
+- The order of countries and items, in the report and among one date's published lines.
 - The text, including the words for each reason, the note that names a 30-day low, the printed drift,
   and whether a difference is put down to the drift or to rounding.
 - The totals.

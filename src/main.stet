@@ -24,8 +24,9 @@ import ./year
 // Lists where the old module's prices and the new ones differ, and why.
 data Options {
   data: cli.File?,  // run on its rates.csv, prices.csv and promotions.csv, and not a made-up 2027
-  seed: Int?,  // picks the made-up year's exchange rates (1 by default)
-  item: cli.AnyText?,  // list only this item
+  seed: Int?,       // picks the made-up year's exchange rates (1 by default)
+  // list only this item (from prices.csv, or else notebook, kettle, headphones or bicycle)
+  item: cli.AnyText?,
   country: Country?,  // list only this country
   on: Date?,  // stop on this day, and list only what differs then
   drift: Threshold = repricing.default_threshold,  // the drift that can earn a change, in percent
