@@ -122,9 +122,10 @@ fn Options.histories(self, from: Source) -> List<shadow.History> {
 
   // It fails only for the earliest missing rate.
   claim if fails catalog.Gap(gap) {
-    last Source.first_gap(from, pairs, _) returned first
+    last Source.first_gap(from, pairs, last_day) returned first
       and first == gap
       and pairs == @chosen(from.items())
+      and if @on is some(day) { last_day == day } else { Source.last_day(from) returned last_day }
   }
 
   pairs = @chosen(from.items())
