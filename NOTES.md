@@ -1,29 +1,32 @@
 # Notes
 
 ## Open questions
-- **Should a promotion that doesn't move the price restart the rest?** Your own files can have one, which
-  the made-up year can't: an item at 0.49 has no lower ending, and a cut on the day after a promotion
-  can land on the sale price. The rest runs from the last day that the price moved, as rules 4 and 5
-  say, so the rate may then move it a day after the promotion ends. The alternative is to rest anyway.
+- **Should a jump go through on the first day after a promotion?** You settled that a promotion ends at
+  the frozen regular price, which it does whatever `--confirm` and `--rest` are. So a jump is followed on
+  the second day after it, and the item sells for one more day at the old rate. The alternative is to go
+  straight from the sale price to the jump's.
 
 ## Rules that must always hold
 1. Every price is a whole, positive number of the currency's smallest unit, with an ending that its
    country allows.
-2. During a promotion, exchange rates alone never change my price.
+2. During a promotion, exchange rates alone never change my price, even if they jump.
 3. A "was" is a price that I could really have paid for that item in my country in the 30 days before
    the promotion, and I couldn't have paid less on any of them. It's higher than today's.
 4. Prices hold still: a rate changes one only when the drift is large enough, has lasted long
-   enough, and the price has rested since its last change.
-5. Prices don't get stuck: a drift that has earned a change gets it.
+   enough, and the price has rested since its last change, or else when the drift reaches `--jump`.
+5. Prices don't get stuck: a drift that has earned a change gets it, and neither `--confirm` nor `--rest`
+   ever holds back a jump.
 6. The report leaves out no day on which the two prices differ, and no change that led to it.
-7. The reason that the report gives for changing or holding a new price is the true one.
+7. The reason that the report gives for changing or holding a new price is the true one. It says "new
+   followed a jump" only if the drift really reached `--jump` and the price changed.
 8. A seller's cut never raises that day's regular price, and a seller's rise never lowers it, in a
-   promotion or out of one.
+   promotion or out of one, even if the rate jumps.
 9. A day's prices never depend on the order of my files' lines, or on a rate, price or promotion that
    starts later.
 10. If I apply the published lines in order, my shelf shows exactly the report's new price and "was" on
     every day.
 11. My files get either a refusal or prices that keep all of these rules, never a crash.
+12. Without `--jump`, no drift is a jump, however large.
 
 ## Other rules
 The owner has settled these:
@@ -32,7 +35,8 @@ The owner has settled these:
 - A seller may reprice in a promotion, at the frozen rate.
 - A sale price is rounded down, however much that deepens the discount.
 - A promotion's end restarts the rest. So a promotion ends at the frozen regular price, and the rate
-  has to wait its turn after that.
+  has to wait its turn after that, unless it has jumped.
+- The rest runs from the last day that the price moved, so a promotion that doesn't move it restarts nothing.
 - Apart from a 30-day low's row, causes go back only to the changes that set the prices which last
   agreed. So a row can say "changed too recently" of a change that its table doesn't show.
 - A row needn't name rounding that a low hides.
@@ -46,6 +50,13 @@ A promotion's 30-day low:
 - A low that's below the price on the day before the promotion is explained, even if no "was" is shown.
   The first day's reason ends by naming it. Each table whose run includes a day of the promotion has a
   row for the last day before the promotion on which the new price changed to it or was launched at it.
+
+Jumps:
+- A jump is followed only on a day with no promotion and no change by the seller, as a lasting drift is.
+  One that had to wait isn't remembered: it's measured afresh on the first such day.
+- A seller's change that takes the day's rate is reported as the seller's, however far the rate has moved.
+- Any move from a converted amount of zero is a jump.
+- `--jump` is read as `--drift` is, by its value. So `10.000` and `1e1` are 10, and `10.001` is refused.
 
 The files of `--data`:
 - A number is digits, perhaps with a point and more digits. So `.5`, `5.`, `+5`, `1e3` and `1,000` are
