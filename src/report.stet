@@ -52,6 +52,7 @@ table new_side_note(reason: Reason, is_current: Bool) -> Str? {
   :promotion_changed             | true  => none
   :promotion_changed             | false => "new ignored the drift"
   :drift_earned                  | _     => "new followed a lasting drift"
+  :jumped                        | _     => "new followed a jump"
   :frozen                        | _     => "new held (promotion)"
   :small_drift                   | _     => "new held (small drift)"
   :unconfirmed                   | _     => "new held (drift hasn't lasted)"

@@ -75,9 +75,10 @@ test "each reason has its own words, beside the day's amounts in its currency" {
     input(13, 120_000_000, 1000),
     input(14, 130_000_000, 900),
     input(15, 130_000_000, 900),
+    input(16, 140_000_000, 900),
   ]
   var repricer = Repricer.new()
-  policy = Policy { confirm_days: 2, rest_days: 3 }
+  policy = Policy { confirm_days: 2, rest_days: 3, jump: 25 }
   days = shadow.run(edit repricer, policy, Item.kettle.label(), :jp, inputs).days
   expect Reason.all.all(reason => days.any(day => day.shelf.reason == reason))
   expect List.filled_by(days.size, at => row(:jp, days, at)[1..].join("|")).join("\n") == """
@@ -96,6 +97,7 @@ test "each reason has its own words, beside the day's amounts in its currency" {
     1,200|+12.67%|1,180|≠|1,080|promotion ends; new ignored the drift
     1,170||1,180|≠|980|seller's price is now $9.00; old held; new kept its last rate
     1,170|+22.00%|1,180|≠|980|old held; new held (changed too recently)
+    1,260|+31.38%|1,280|=|1,280|old followed the rate; new followed a jump
     """
 }
 

@@ -19,6 +19,7 @@ pub data Policy {
   threshold: Threshold = default_threshold,       // How far the converted amount has to drift.
   confirm_days: WaitDays = default_confirm_days,  // For how many days in a row, on the same side.
   rest_days: WaitDays = default_rest_days,        // How long after the price's last change.
+  jump: Threshold? = none,                        // How far it has to drift to skip both waits.
 }
 
 // What the seller has chosen.
@@ -34,6 +35,7 @@ pub type Reason =
   | new_dollar_price_in_promotion
   | promotion_changed  // One began or ended, or its discount changed.
   | drift_earned
+  | jumped
   | frozen
   | small_drift
   | unconfirmed
@@ -41,7 +43,9 @@ pub type Reason =
   | same_ending
 
 // Is the price before any discount set from this day's rate?
-pub fn Reason.uses_rate(self) -> Bool { self is :launched | :new_dollar_price | :drift_earned }
+pub fn Reason.uses_rate(self) -> Bool {
+  self is :launched | :new_dollar_price | :drift_earned | :jumped
+}
 
 pub fn Reason.is_new_dollar_price(self) -> Bool {
   self is :new_dollar_price | :new_dollar_price_at_last_rate | :new_dollar_price_in_promotion
@@ -66,8 +70,8 @@ pub data Shelf {
 
 type Drift = up | down | small
 
-fn Policy.drift(self, anchor: Amount, converted: Amount) -> Drift {
-  is_large = (converted - anchor).abs() * 10_000 >= anchor * @threshold.units
+fn Drift.measure(anchor: Amount, converted: Amount, threshold: Threshold) -> Drift {
+  is_large = (converted - anchor).abs() * 10_000 >= anchor * threshold.units
   if converted == anchor or not is_large {
     :small
   } else if converted > anchor {
@@ -82,12 +86,15 @@ fn Policy.drift(self, anchor: Amount, converted: Amount) -> Drift {
 fn Policy.is_confirmed(self, anchor: Amount, quotes: [Quote], cents: Cents, drift: Drift) -> Bool {
   claim result
     == (quotes.size >= @confirm_days and every at in quotes.size - @confirm_days..quotes.size {
-      quotes[at].terms.cents == cents and @drift(anchor, quotes[at].converted) == drift
+      quotes[at].terms.cents == cents
+        and Drift.measure(anchor, quotes[at].converted, @threshold) == drift
     })
 
   quotes.size >= @confirm_days
-    and quotes.last_items(@confirm_days)
-      .all(quote => quote.terms.cents == cents and @drift(anchor, quote.converted) == drift)
+    and quotes.last_items(@confirm_days).all(
+      quote => quote.terms.cents == cents
+        and Drift.measure(anchor, quote.converted, @threshold) == drift
+    )
 }
 
 // Says why today's price changes or holds. The quotes run from the launch through today.
@@ -95,8 +102,9 @@ fn Policy.reason(self, endings: Endings, yesterday: Shelf, quotes: [Quote]) -> R
   require quotes.size >= 2
 
   claim if is_ordinary(quotes, quotes.size - 1) {
-    (result is :resting | :same_ending | :drift_earned)
-      == @has_lasted(yesterday.anchor, quotes, quotes.size - 1)
+    (result is :resting | :same_ending | :drift_earned | :jumped)
+      == (@has_lasted(yesterday.anchor, quotes, quotes.size - 1)
+        or @is_jump(yesterday.anchor, quotes[quotes.size - 1].converted))
   }
 
   today = quotes.size - 1
@@ -113,7 +121,12 @@ fn Policy.reason(self, endings: Endings, yesterday: Shelf, quotes: [Quote]) -> R
   if quote.terms != quotes[today - 1].terms { return :promotion_changed }
   if quote.terms.percent_off is not none { return :frozen }
 
-  drift = @drift(yesterday.anchor, quote.converted)
+  if @jump is some(jump) and Drift.measure(yesterday.anchor, quote.converted, jump) != :small {
+    if endings.nearest(quote.converted) == yesterday.regular { return :same_ending }
+    return :jumped
+  }
+
+  drift = Drift.measure(yesterday.anchor, quote.converted, @threshold)
   if drift == :small { return :small_drift }
   if not @is_confirmed(yesterday.anchor, quotes, quote.terms.cents, drift) { return :unconfirmed }
   if today - yesterday.changed_on < @rest_days { return :resting }
@@ -258,7 +271,7 @@ pub fn Policy.shelves(self, endings: Endings, currency: Str, quotes: [Quote]) ->
   claim every shelf in result { shows_low(shelf) }
 
   // **Still, but not stuck.** On an ordinary day, the price follows the rate if the drift has
-  // earned that, and otherwise holds.
+  // earned that or is a jump, and otherwise holds.
   claim every day in 1..quotes.size {
     if is_ordinary(quotes, day) {
       result[day].tag.price == @earned_price(endings, quotes, result, day)
@@ -280,7 +293,7 @@ pub fn Policy.shelves(self, endings: Endings, currency: Str, quotes: [Quote]) ->
   // A reader who's told that the price held, or that it followed a drift, can believe it.
   claim every day in 1..quotes.size {
     if quotes[day].terms == quotes[day - 1].terms {
-      (result[day].tag != result[day - 1].tag) == (result[day].reason == :drift_earned)
+      (result[day].tag != result[day - 1].tag) == (result[day].reason is :drift_earned | :jumped)
     }
   }
 
@@ -423,7 +436,9 @@ spec fn Policy.earned_price(
   shelves: [Shelf],
   day: Int,
 ) -> Int {
-  if @has_lasted(shelves[day - 1].anchor, quotes, day) and @has_rested(shelves, day) {
+  anchor = shelves[day - 1].anchor
+  has_waited = @has_lasted(anchor, quotes, day) and @has_rested(shelves, day)
+  if has_waited or @is_jump(anchor, quotes[day].converted) {
     endings.nearest(quotes[day].converted)
   } else {
     shelves[day - 1].tag.price
@@ -445,7 +460,9 @@ spec fn Policy.is_true_reason(
   earlier = quotes[day - 1].terms
   anchor = shelves[day - 1].anchor
   is_large = @is_large((quotes[day].converted - anchor).abs(), anchor)
-  has_lasted = is_ordinary(quotes, day) and @has_lasted(anchor, quotes, day)
+  is_jump = is_ordinary(quotes, day) and @is_jump(anchor, quotes[day].converted)
+  has_to_wait = is_ordinary(quotes, day) and not is_jump
+  has_lasted = has_to_wait and @has_lasted(anchor, quotes, day)
   fresh = endings.nearest(quotes[day].converted)
   is_same_price = fresh == shelves[day - 1].tag.price
   is_repriced = terms.cents != earlier.cents and terms.percent_off is none
@@ -457,11 +474,12 @@ spec fn Policy.is_true_reason(
     :new_dollar_price_in_promotion => terms.cents != earlier.cents and terms.percent_off is not none
     :promotion_changed => terms.cents == earlier.cents and terms.percent_off != earlier.percent_off
     :frozen => terms == earlier and terms.percent_off is not none
-    :small_drift => is_ordinary(quotes, day) and not is_large
-    :unconfirmed => is_ordinary(quotes, day) and is_large and not has_lasted
+    :small_drift => has_to_wait and not is_large
+    :unconfirmed => has_to_wait and is_large and not has_lasted
     :resting => has_lasted and not @has_rested(shelves, day)
-    :same_ending => has_lasted and @has_rested(shelves, day) and is_same_price
+    :same_ending => (is_jump or (has_lasted and @has_rested(shelves, day))) and is_same_price
     :drift_earned => has_lasted and @has_rested(shelves, day) and not is_same_price
+    :jumped => is_jump and not is_same_price
   }
 }
 
@@ -476,6 +494,11 @@ spec fn Policy.has_lasted(self, anchor: Int, quotes: [Quote], day: Int) -> Bool 
 
 spec fn Policy.is_large(self, gap: Int, anchor: Int) -> Bool {
   gap > 0 and gap * 10_000 >= anchor * @threshold.units
+}
+
+spec fn Policy.is_jump(self, anchor: Int, converted: Int) -> Bool {
+  jump = @jump else return false
+  converted != anchor and (converted - anchor).abs() * 10_000 >= anchor * jump.units
 }
 
 spec fn Policy.has_rested(self, shelves: [Shelf], day: Int) -> Bool {

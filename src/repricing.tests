@@ -2,7 +2,8 @@ const euros = Endings { step: 100, remainders: [49, 99] }
 const eager = Policy { threshold: 3, confirm_days: 1, rest_days: 1 }
 
 fn quote(converted: Amount, cents: Cents = 1000) -> Quote {
-  Quote { terms: Terms { cents }, rate: converted * 1_000_000 / cents, converted }
+  rate = max(converted * 1_000_000 / cents, 1)  // The lowest rate converts to nothing.
+  Quote { terms: Terms { cents }, rate, converted }
 }
 
 fn Policy.follow(self, amounts: [Amount]) -> List<Shelf> {
@@ -157,4 +158,63 @@ test "an earlier promotion's price counts, and is shown only while it's above to
     sale(10_000, 50),
   ])
   expect tags[3..] == [Tag { price: 8999 }, Tag { price: 7999 }, Tag { price: 4999, former: 7999 }]
+}
+
+const jumpy = Policy { jump: 10 }
+
+test "a jump is followed at its percent, and not below it, however long the waits are" {
+  policy = each(jumpy, Policy { ..jumpy, confirm_days: 1000, rest_days: 1000 })
+  expect prices(policy.follow([10_000, 10_999, 9001])) == [9999, 9999, 9999]
+  expect prices(policy.follow([10_000, 11_000])) == [9999, 10_999]
+  expect prices(policy.follow([10_000, 9000])) == [9999, 8999]
+}
+
+test "nothing is a jump unless that's asked for" {
+  expect prices(Policy {}.follow([10_000, 1_000_000, 0])) == [9999, 9999, 9999]
+}
+
+test "a jump can build up, and the next is measured from it" {
+  expect prices(jumpy.follow([10_000, 10_500, 11_000, 12_099, 12_100, 10_890]))
+    == [9999, 9999, 10_999, 10_999, 12_099, 10_899]
+}
+
+test "a jump is named even if the drift has lasted, and restarts the rest" {
+  policy = Policy { ..jumpy, confirm_days: 1, rest_days: 2 }
+  expect policy.follow([10_000, 10_500, 11_000, 11_500, 11_500]).map(shelf => shelf.reason)
+    == [:launched, :resting, :jumped, :resting, :drift_earned]
+}
+
+test "a jump that rounds to the same price goes on adding up" {
+  shelves = jumpy.follow([100, 120, 125])
+  expect shelves.map(shelf => shelf.reason) == [:launched, :same_ending, :jumped]
+  expect prices(shelves) == [99, 99, 149]
+}
+
+test "a move to or from nothing is a jump, and staying there isn't" {
+  expect Policy { jump: 100 }.follow([0, 0, 100, 1, 0]).map(shelf => shelf.reason)
+    == [:launched, :small_drift, :jumped, :unconfirmed, :jumped]
+}
+
+test "a jump waits until a promotion has ended, and is followed only if it's still there" {
+  (converted, price) = each((15_000, 14_999), (10_500, 9999))
+  discounted = Tag { price: 7999, former: 9999 }
+  quotes = [quote(10_000), sale(15_000, 20), sale(15_000, 20), quote(15_000), quote(converted)]
+  expect jumpy.tags(quotes)[1..] == [discounted, discounted, Tag { price: 9999 }, Tag { price }]
+}
+
+test "a jump that would reverse a seller's change waits a day" {
+  (changed, held, followed) =
+    each((quote(10_800, cents: 900), 8999, 10_799), (quote(8800, cents: 1100), 10_999, 8799))
+  expect prices(jumpy.shelves(euros, "EUR", [quote(10_000), changed, changed]))
+    == [9999, held, followed]
+}
+
+test "a seller's change that takes in a jump is the seller's" {
+  shelf = jumpy.shelves(euros, "EUR", [quote(10_000), quote(13_200, cents: 1100)])[1]
+  expect shelf.tag.price == 13_199 and shelf.reason == :new_dollar_price
+}
+
+test "a jump's price is a promotion's low, even if it stood for one day" {
+  expect jumpy.tags([quote(10_000), quote(9000), quote(10_000), sale(10_000, 20)])[3]
+    == Tag { price: 7999, former: 8999 }
 }

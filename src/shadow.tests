@@ -79,11 +79,12 @@ fn model_tags(policy: Policy, country: Country, quotes: [Quote]) -> List<Tag> {
     days_up = if is_large and gap > 0 { days_up + 1 } else { 0 }
     days_down = if is_large and gap < 0 { days_down + 1 } else { 0 }
 
+    is_jump = policy.jump is some(jump) and gap.abs() * 10_000 >= anchor * jump.units
+    has_waited = max(days_up, days_down) >= policy.confirm_days and age >= policy.rest_days
     is_earned = not is_sellers
       and quote.terms.percent_off is none
       and quotes[index - 1].terms.percent_off is none
-      and max(days_up, days_down) >= policy.confirm_days
-      and age >= policy.rest_days
+      and (is_jump or has_waited)
       and nearest_right(country, quote.converted) != regular
     if is_earned {
       rate = quote.rate
@@ -115,6 +116,7 @@ test "the new prices for a whole year agree with the model" {
     Policy {},
     Policy { threshold: 0, confirm_days: 1, rest_days: 1 },
     Policy { threshold: 0.75, confirm_days: 9, rest_days: 3 },
+    Policy { jump: 4.5 },
   )
   country = each(Country.all)
   seed = each(7, 51)  // The second has a cut that keeps its last rate.
