@@ -14,7 +14,7 @@ import ./legacy { Repricer }
 import ./markets { Country }
 import ./publish
 import ./report
-import ./repricing { Policy, Threshold, WaitDays }
+import ./repricing { Percent, Policy, Threshold, WaitDays }
 import ./shadow { Label }
 import ./sheets
 import ./source { Source }
@@ -32,11 +32,15 @@ data Options {
   drift: Threshold = repricing.default_threshold,  // the drift that can earn a change, in percent
   confirm: WaitDays = repricing.default_confirm_days,  // the days in a row that it has to last
   rest: WaitDays = repricing.default_rest_days,  // the days that a price holds after a change
+  // follow a drift this large at once, in percent (above --drift, at most 100) (off by default)
+  jump: Percent?,
   publish: Bool,  // print only the changes of the new prices, as CSV, or with --on that day's list
 }
   where data is none or seed is none, "--seed can't be used with --data",
     data is not none or on is not some(day) or day.year == year.number, "--on: has to be in 2027",
-    on is not some(day) or sheets.allows_date(day), "--on: has to be in the years 2000 to 2099"
+    on is not some(day) or sheets.allows_date(day), "--on: has to be in the years 2000 to 2099",
+    jump is not some(percent) or drift < percent <= 100,
+    "--jump: has to be above --drift, and at most 100"
 
 Options is cli.Cli {
   data as "--data FOLDER",
@@ -45,7 +49,8 @@ Options is cli.Cli {
   on as "--on DATE",
   drift as "--drift PERCENT",
   confirm as "--confirm DAYS",
-  rest as "--rest DAYS"
+  rest as "--rest DAYS",
+  jump as "--jump PERCENT"
 }
 
 fn Options.read_source(self) -> Source {
@@ -116,6 +121,7 @@ fn Options.histories(self, from: Source) -> List<shadow.History> {
     policy.threshold == @drift
       and policy.confirm_days == @confirm
       and policy.rest_days == @rest
+      and policy.jump == @jump
       and last Source.inputs(from, item, country, last_day) returned inputs
       and if @on is some(day) { last_day == day } else { Source.last_day(from) returned last_day }
   }
@@ -132,7 +138,7 @@ fn Options.histories(self, from: Source) -> List<shadow.History> {
   last_day = @on else from.last_day()
   if from.first_gap(pairs, last_day) is some(gap) { fail gap }
 
-  policy = Policy { threshold: @drift, confirm_days: @confirm, rest_days: @rest }
+  policy = Policy { threshold: @drift, confirm_days: @confirm, rest_days: @rest, jump: @jump }
   var repricer = Repricer.new(), histories = List<shadow.History>()
   for (item, country) in pairs {
     inputs = from.inputs(item, country, last_day)

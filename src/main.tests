@@ -49,6 +49,12 @@ test "a bad option is refused by name" with scenarios {
     ("--drift", "2.555"),
     ("--confirm", "0"),
     ("--rest", "0"),
+    ("--jump", "3"),
+    ("--jump", "-10"),
+    ("--jump", "100.01"),
+    ("--jump", "10.001"),
+    ("--jump", "ten"),
+    ("--jump", ""),
     ("--country", "xx"),
     ("--item", "piano"),
     ("--seed", "one"),
@@ -687,6 +693,219 @@ test "an item is named as written, even like an option or a made-up item" with s
     for name in ["-h", "kettle"] {
       expect headings(run_command("--data shop --item {name}"))
         == ["{name} in Finland (EUR): differs for 13 days, 2026-05-01 to 2026-05-13"]
+    }
+  })
+}
+
+test "each jump is published on its day, and a smaller drift waits" with scenarios {
+  with_tool(() => {
+    write_file(
+      "shop/rates.csv",
+      """
+        date,currency,rate
+        2027-03-01,BRL,5
+        2027-03-02,BRL,5.4999
+        2027-03-03,BRL,5.5
+        2027-03-04,BRL,4.9501
+        2027-03-05,BRL,4.95
+        2027-03-06,BRL,5.6
+        2027-03-07,BRL,5.85
+        2027-03-15,BRL,5.85
+        2027-03-22,BRL,5.85
+        """,
+    )
+    write_file(
+      "shop/prices.csv",
+      """
+        date,item,country,dollars
+        2027-03-01,lamp,br,100
+        """,
+    )
+    expect_output(
+      "--data shop --jump 10 --publish",
+      """
+        date,item,country,currency,price,was
+        2027-03-01,lamp,br,BRL,499.90,
+        2027-03-03,lamp,br,BRL,549.90,
+        2027-03-05,lamp,br,BRL,494.90,
+        2027-03-06,lamp,br,BRL,559.90,
+        2027-03-20,lamp,br,BRL,584.90,
+        """,
+    )
+  })
+}
+
+test "a jump ends one table, starts the next, and is counted" with scenarios {
+  with_tool(() => {
+    write_file(
+      "shop/rates.csv",
+      """
+        date,currency,rate
+        2027-03-01,BRL,5
+        2027-03-02,BRL,5.2
+        2027-03-03,BRL,5.4
+        2027-03-04,BRL,5.6
+        2027-03-06,BRL,5.8
+        2027-03-11,BRL,5.8
+        """,
+    )
+    write_file(
+      "shop/prices.csv",
+      """
+        date,item,country,dollars
+        2027-03-01,lamp,br,100
+        """,
+    )
+    expect_output(
+      "--data shop --jump 10",
+      """
+        lamp in Brazil (BRL): differs for 2 days, 2027-03-02 to 2027-03-03
+          date        converted    drift     old     new     why
+          2027-03-01     500.00           499.90  =  499.90  launched at $100.00
+          2027-03-02     520.00   +4.00%  519.90  ≠  499.90  old followed the rate; new held (drift hasn't lasted)
+          2027-03-03     540.00   +8.00%  539.90  ≠  499.90  old followed the rate; new held (drift hasn't lasted)
+          2027-03-04     560.00  +12.00%  559.90  =  559.90  old followed the rate; new followed a jump
+
+        lamp in Brazil (BRL): differs for 6 days, 2027-03-06 to 2027-03-11
+          date        converted    drift     old     new     why
+          2027-03-04     560.00  +12.00%  559.90  =  559.90  old followed the rate; new followed a jump
+          2027-03-06     580.00   +3.57%  579.90  ≠  559.90  old followed the rate; new held (drift hasn't lasted)
+          2027-03-11     580.00   +3.57%  579.90  ≠  559.90  old held; new held (changed too recently)
+
+        8 of 11 daily prices differ.
+                                                           old  new
+          price changes                                      4    1
+            from rates alone                                 4    1
+            from rates alone, during a promotion             0    0
+          daily prices with an ending that isn't allowed     0    0
+          daily prices whose "was" had never been offered    0    0
+        """,
+    )
+  })
+}
+
+test "a cheap item's jump adds up until it reaches another ending" with scenarios {
+  with_tool(() => {
+    write_file(
+      "shop/rates.csv",
+      """
+        date,currency,rate
+        2027-03-01,EUR,0.9
+        2027-03-02,EUR,1
+        2027-03-03,EUR,1.08
+        2027-03-04,EUR,1.25
+        """,
+    )
+    write_file(
+      "shop/prices.csv",
+      """
+        date,item,country,dollars
+        2027-03-01,pin,fi,1
+        """,
+    )
+    expect_output(
+      "--data shop --jump 10",
+      """
+        pin in Finland (EUR): differs for 4 days, 2027-03-01 to 2027-03-04
+          date        converted    drift   old     new   why
+          2027-03-01       0.90           0.99  ≠  0.90  launched at $1.00; rounded differently
+          2027-03-04       1.25  +38.88%  0.99  ≠  1.50  old held; new followed a jump
+
+        4 of 4 daily prices differ.
+                                                           old  new
+          price changes                                      0    1
+            from rates alone                                 0    1
+            from rates alone, during a promotion             0    0
+          daily prices with an ending that isn't allowed     4    0
+          daily prices whose "was" had never been offered    0    0
+        """,
+    )
+  })
+}
+
+test "a jump's row names it, or says that it rounds to the same price" with scenarios {
+  with_tool(() => {
+    write_file(
+      "shop/rates.csv",
+      """
+        date,currency,rate
+        2027-03-01,EUR,0.9
+        2027-03-02,EUR,0.94
+        2027-03-03,EUR,1.02
+        """,
+    )
+    write_file(
+      "shop/prices.csv",
+      """
+        date,item,country,dollars
+        2027-03-01,lamp,fi,100
+        2027-03-01,pin,fi,1
+        """,
+    )
+    expect_output(
+      "--data shop --jump 7.5 --confirm 1 --rest 1",
+      """
+        lamp in Finland (EUR): differs for 3 days, 2027-03-01 to 2027-03-03
+          date        converted   drift     old     new     why
+          2027-03-01      90.00           89.99  ≠  89.90   launched at $100.00; rounded differently
+          2027-03-02      94.00  +4.44%   93.99  ≠  93.90   old followed the rate; new followed a lasting drift
+          2027-03-03     102.00  +8.51%  101.99  ≠  101.90  old followed the rate; new followed a jump
+
+        pin in Finland (EUR): differs for 3 days, 2027-03-01 to 2027-03-03
+          date        converted    drift   old     new   why
+          2027-03-01       0.90           0.99  ≠  0.90  launched at $1.00; rounded differently
+          2027-03-03       1.02  +13.33%  0.99  ≠  0.90  old held; new held (rounds to the same price)
+
+        6 of 6 daily prices differ.
+                                                           old  new
+          price changes                                      2    2
+            from rates alone                                 2    2
+            from rates alone, during a promotion             0    0
+          daily prices with an ending that isn't allowed     6    0
+          daily prices whose "was" had never been offered    0    0
+        """,
+    )
+  })
+}
+
+test "the made-up year's spike is followed back down" with scenarios {
+  expect_listing(
+    "--item headphones --country jp --on 2027-03-17 --jump 5",
+    """
+      Headphones in Japan (JPY): differs for 1 day, 2027-03-17 to 2027-03-17
+        date        converted   drift     old     new     why
+        2027-03-12     22,254  -7.10%  22,280  =  22,280  old followed the rate; new followed a jump
+        2027-03-17     22,571  +1.42%  22,580  ≠  22,280  old followed the rate; new held (small drift)
+
+      57 of 76 daily prices differ.
+                                                         old  new
+        price changes                                      8    2
+          from rates alone                                 8    2
+          from rates alone, during a promotion             0    0
+        daily prices with an ending that isn't allowed     0    0
+        daily prices whose "was" had never been offered    0    0
+      """,
+  )
+}
+
+test "a day's price list has that day's jump" with scenarios {
+  expect_listing(
+    "--item bicycle --country ch --on 2027-06-08 --jump 5 --publish",
+    """
+      date,item,country,currency,price,was
+      2027-06-08,bicycle,ch,CHF,745.50,
+      """,
+  )
+}
+
+test "a jump has to be above the drift, whether that's given or not" with scenarios {
+  with_tool(() => {
+    for args in ["--jump 3", "--drift 12 --jump 10", "--jump 100 --drift 100"] {
+      expect_refusal(args, "--jump: has to be above --drift, and at most 100 (see --help)")
+    }
+
+    for args in ["--jump 3.01", "--jump 100", "--jump 0.01 --drift 0"] {
+      expect run_command("--item kettle --country de {args}").exit_code == 0
     }
   })
 }
