@@ -278,6 +278,21 @@ pub fn Policy.shelves(self, endings: Endings, currency: Str, quotes: [Quote]) ->
     }
   }
 
+  // However long the waits are, no ordinary day's sale is at a price that's a jump out of date.
+  claim every day in 1..quotes.size {
+    if is_ordinary(quotes, day)
+        and result[day].tag.price != endings.nearest(quotes[day].converted) {
+      not @is_jump(result[day].anchor, quotes[day].converted)
+    }
+  }
+
+  // A shopper never sees the rate move a price that hasn't rested, unless it has really jumped.
+  claim every day in 1..quotes.size {
+    if quotes[day].terms == quotes[day - 1].terms and is_change(result, day) {
+      @has_rested(result, day) or @is_jump(result[day - 1].anchor, quotes[day].converted)
+    }
+  }
+
   // Drift is measured from the amount that the price was set from. In a promotion, that never
   // comes from the day's rate.
   claim every day, shelf in result {
