@@ -34,8 +34,20 @@ test "$(tail -n 3 report | grep -c ' 0$')" = 3
 timeout 60 "$PROGRAM" --data wide --publish --on 2027-12-31 > list
 test "$(wc -l < list)" -eq 3001
 
+# Brazil's rate rises 18% overnight, and all 500 items follow it that day.
+mkdir shock
+printf 'date,currency,rate\n2027-01-01,BRL,5\n2027-01-02,BRL,5.9\n' > shock/rates.csv
+cp wide/prices.csv shock
+"$PROGRAM" --data shock --country br --jump 10 --publish > list
+test "$(grep -c '^2027-01-02,' list)" -eq 500
+
 # Every date that's allowed.
 make_shop long 2000 2099 1
 "$PROGRAM" --data long --on 2099-12-31 > report
 grep -q ' of 219,150 daily prices differ.$' report
+test "$(tail -n 3 report | grep -c ' 0$')" = 3
+
+# The smallest jump there is still breaks none of the three rules.
+"$PROGRAM" --data long --on 2099-12-31 --drift 0 --jump 0.01 > report
+grep -q 'new followed a jump$' report
 test "$(tail -n 3 report | grep -c ' 0$')" = 3
