@@ -3,8 +3,9 @@
 ## Open questions
 - **Should a jump go through on the first day after a promotion?** You settled that a promotion ends at
   the frozen regular price, which it does whatever `--confirm` and `--rest` are. So a jump is followed on
-  the second day after it, and the item sells for one more day at the old rate. The alternative is to go
-  straight from the sale price to the jump's.
+  the second day after it, and the item sells for one more day at the old rate: with `--jump 5`, headphones
+  in Brazil go from the sale's 614.90 to 768.90 on 1 December, and to 844.90 on the 2nd. The alternative is
+  to go straight from the sale price to the jump's.
 
 ## Rules that must always hold
 1. Every price is a whole, positive number of the currency's smallest unit, with an ending that its

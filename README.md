@@ -45,6 +45,7 @@ that last day.
 | `--drift PERCENT` | the drift that can earn a change | 3 |
 | `--confirm DAYS` | the days in a row that it has to last, on one side | 5 |
 | `--rest DAYS` | the days that a price holds after any change | 14 |
+| `--jump PERCENT` | the drift that's followed at once: above `--drift` and at most 100, with up to two decimals | off |
 
 It exits with 0 whether or not prices differ, with 2 for a bad option, refused files or a missing
 main.foreign, with 101 if it panics or can't write its output, with 102 if memory runs out, and with 141
@@ -88,6 +89,11 @@ each country, which gives that day's price list.
 ## The new rules
 - **Drift** is the gap between today's conversion and the one that the price was set from. The price
   follows it once it's large enough, has lasted, and the price has rested.
+- **A jump** is a drift of at least `--jump`, up or down, whether it came overnight or built up. It needn't
+  have lasted, and the price needn't have rested. The price goes to the ending nearest that day's
+  conversion, later drift is measured from that conversion, and the rest starts again. If that ending is
+  the price already, the drift goes on adding up. A jump still waits during a promotion, on the first day
+  after one, and on a day when it would turn a seller's cut into a rise, or a rise into a cut.
 - **A seller's change** doesn't wait. It's converted at that day's rate, unless a cut would then raise
   the regular price (the one before any discount), or a rise would lower it. In that case it keeps the
   rate that was last used, and the drift waits its turn.
@@ -124,9 +130,14 @@ exception or fails a check, and it isn't proved that its own calls of `panic` ar
 - A seller's change keeps the last rate exactly when there's a promotion, or the day's rate would move
   the regular price the wrong way.
 - On a day with no promotion and no change by the seller, the price goes to the nearest ending if the
-  drift was large enough, lasted, and the price had rested. Otherwise it holds.
+  drift was large enough, lasted, and the price had rested, or if it's a jump, whatever `--confirm` and
+  `--rest` are. Otherwise it holds. A promotion's end counts as a change by the seller. Without `--jump`,
+  no drift is a jump.
 - Each day's reason is true. For a price that held, it's the first of these that applies: a promotion,
-  a small drift, a drift that hasn't lasted, too recent a change, and rounding to the same price.
+  a small drift, a drift that hasn't lasted, too recent a change, and rounding to the same price. A jump
+  skips the middle three.
+- The reason is a jump only if the drift reached `--jump` and the price changed. It's never a lasting
+  drift if the drift reached `--jump`.
 
 **The listing:**
 - Each chosen item is run once in each chosen country, with your settings, on its own days up to `--on`.
@@ -166,7 +177,7 @@ rows become a table.
 - The totals.
 - That `--on` shows the same prices and earlier rows as the whole year does.
 
-Two years of new prices are also compared with a separate, plain model.
+Two years of new prices are also compared with a separate, plain model, with and without jumps.
 
 At run time, Python's answers are checked to be whole numbers in range, and the totals count each
 side's breaches of the spec's three rules. Python runs in a sandbox, without your files or the network.
