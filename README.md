@@ -107,9 +107,9 @@ each country, which gives that day's price list.
 The rules are in src/repricing.stet, the year in src/year.stet, and the old module in legacy/repricing.py.
 
 ## What's proved
-These hold for any settings, any days and any answers from Python. They're about calls that return.
-No index, division or arithmetic on a price can panic. The program does panic if Python raises an
-exception or fails a check, and it isn't proved that its own calls of `panic` are never reached.
+These hold for any settings, any days and any answers from Python, unless the program panics. No index,
+division or arithmetic on a price can cause that. It does panic if Python raises an exception or fails
+a check, and it isn't proved that its own calls of `panic` are never reached.
 
 **The spec's three rules,** for the new prices of every item and country that's listed or counted:
 - Every price is a whole, positive number of the smallest unit, with one of its country's endings above.
@@ -123,27 +123,29 @@ exception or fails a check, and it isn't proved that its own calls of `panic` ar
 - The regular price is Python's conversion of the day's dollar price, at the rate that was last used,
   taken to the nearest ending. A tie goes to the lower one.
 - A sale price is the highest allowed one that gives the discount, or the lowest of all if none does.
-  A seller's cut during a promotion never raises it, if the discount stays the same.
-- A seller's cut never raises that day's regular price, and a rise never lowers it. This and the
-  sentence before rest on a check at every change of dollar price, which panics if Python converts fewer
-  dollars to more at the same rate, or more to less.
+- A seller's cut never raises that day's regular price, and a rise never lowers it. Nor does a cut raise
+  a sale price, if the discount stays the same. Both rely on a check at every change of dollar price,
+  which panics if Python, at the same rate, converts fewer dollars to more or more to less.
 - A seller's change keeps the last rate exactly when there's a promotion, or the day's rate would move
   the regular price the wrong way.
-- On a day with no promotion and no change by the seller, the price goes to the nearest ending if the
-  drift was large enough, lasted, and the price had rested, or if it's a jump, whatever `--confirm` and
-  `--rest` are. Otherwise it holds. A promotion's end counts as a change by the seller. Without `--jump`,
-  no drift is a jump.
+- An ordinary day is one with no new dollar price, and no promotion that day or the day before. On such a
+  day, the price goes to the ending nearest that day's conversion in two cases, and otherwise holds:
+  - the drift is large enough and has lasted, and the price has rested;
+  - the drift is a jump, whatever `--confirm` and `--rest` are. Without `--jump`, no drift is a jump.
+
+  That doesn't mean that a price always catches up. Frequent promotions or cuts can keep it at an old
+  rate all year, even after a jump.
 - Each day's reason is true. For a price that held, it's the first of these that applies: a promotion,
-  a small drift, a drift that hasn't lasted, too recent a change, and rounding to the same price. A jump
-  skips the middle three.
+  a small drift, a drift that hasn't lasted, too recent a change, and rounding to the same price. If the
+  drift is a jump, only the first and the last can apply.
 - The reason is a jump only if the drift reached `--jump` and the price changed. It's never a lasting
   drift if the drift reached `--jump`.
 
 **The listing:**
 - Each chosen item is run once in each chosen country, with your settings, on its own days up to `--on`.
   The converted amounts and the old prices are Python's answers for those days, that item and that country.
-- Every day on which the two sides differ is in a run that's printed. A run has no other days, and is
-  never split. With `--on`, the runs that are printed are exactly those that differ on that day.
+- Every day on which the two sides differ is in a run of such days that's printed. A run has no other days,
+  and is never split. With `--on`, the runs that are printed are exactly those that differ on that day.
 - A run's table has a row for every change within it, by either side or by the seller. From before it,
   it has the old price's last change, the last day that the new one was set from the rate, and all that
   the seller has done since. Neither price moves between its own starting row and the run's end
@@ -152,19 +154,19 @@ exception or fails a check, and it isn't proved that its own calls of `panic` ar
   table has a row for the last day before the promotion on which the new price became the low.
 
 **Your files,** once their lines have been read:
-- An item has every day from its launch to the run's end, each with the rate, the dollar price and the
+- An item has every day from its launch to the last day, each with the rate, the dollar price and the
   discount that are described above.
 - Those three never depend on the order of the lines, or on a line that starts later.
-- A run is refused for a missing rate exactly when a chosen item needs it, and for the earliest such day.
-  A refused run prints no prices.
+- A missing rate gets a refusal exactly when a chosen item needs it, and for the earliest such day.
+  No prices are printed after a refusal.
 
 **Publishing:**
 - If you apply the lines in order, each item shows the report's new price and "was" in each country, on
   every day from its launch. The lines go by date, and each is a launch or a real change.
 - With `--on`, each item has just its latest line in each country where it has launched.
 
-The proofs stop at the text: what's written in a row, a heading, a published line or a refusal, and how
-rows become a table.
+The proofs stop before the text. They cover which days get a row, and which changes are published. Writing
+those out as a table or as CSV, correctly and with none lost or out of order, is only tested.
 
 ## What's only tested
 - All of the Python, including conversion, and the made-up year.
@@ -172,8 +174,9 @@ rows become a table.
 - Reading your files: which lines are refused, and that the others are read as written, in any order.
 - That neither side's pricing looks at a later day's rate, dollar price or discount.
 - The order of countries and items, in the report and among one date's published lines.
-- The text, including the words for each reason, the note that names a 30-day low, the printed drift,
-  and whether a difference is put down to the drift or to rounding.
+- Which currency each country uses, and how many decimals it has.
+- The text, including amounts, headings, refusals, the words for each reason, the note that names a 30-day
+  low, the printed drift, and whether a difference is put down to the drift or to rounding.
 - The totals.
 - That `--on` shows the same prices and earlier rows as the whole year does.
 
