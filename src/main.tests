@@ -395,7 +395,7 @@ test "the made-up year's changes can be published" with scenarios {
       2027-11-15,headphones,br,BRL,658.90,778.90
       2027-11-26,headphones,br,BRL,614.90,778.90
       2027-12-01,headphones,br,BRL,768.90,
-      2027-12-15,headphones,br,BRL,848.90,
+      2027-12-10,headphones,br,BRL,844.90,
       """,
   )
 }
@@ -907,5 +907,68 @@ test "a jump has to be above the drift, whether that's given or not" with scenar
     for args in ["--jump 3.01", "--jump 100", "--jump 0.01 --drift 0"] {
       expect run_command("--item kettle --country de {args}").exit_code == 0
     }
+  })
+}
+
+fn write_sheet(sheet: sheets.Sheet, lines: [Text]) {
+  write_file("shop/{sheet.name}.csv", "{sheet.header}\n{lines.join("\n")}\n")
+}
+
+// Brazil's rate rises 18% on 3 January, and stays there.
+const devaluation: List<Text> = [
+  "2027-01-01,BRL,5", "2027-01-03,BRL,5.9", "2027-01-13,BRL,5.9", "2027-01-19,BRL,5.9",
+]
+
+test "weekend sales don't keep the regular price at an old rate" with scenarios {
+  with_tool(() => {
+    write_sheet(:rates, devaluation)
+    write_sheet(:prices, ["2027-01-01,lamp,br,100"])
+    write_sheet(:promotions, [
+      "2027-01-02,2027-01-03,lamp,br,10", "2027-01-09,2027-01-10,lamp,br,10",
+      "2027-01-16,2027-01-17,lamp,br,10",
+    ])
+    expect_output(
+      "--data shop --publish",
+      """
+        date,item,country,currency,price,was
+        2027-01-01,lamp,br,BRL,499.90,
+        2027-01-02,lamp,br,BRL,449.90,499.90
+        2027-01-04,lamp,br,BRL,499.90,
+        2027-01-09,lamp,br,BRL,449.90,
+        2027-01-11,lamp,br,BRL,499.90,
+        2027-01-15,lamp,br,BRL,589.90,
+        2027-01-16,lamp,br,BRL,530.90,
+        2027-01-18,lamp,br,BRL,589.90,
+        """,
+    )
+  })
+}
+
+test "a seller's change in a promotion restarts the rest if it moves the regular price"
+    with scenarios {
+  with_tool(() => {
+    write_sheet(:rates, devaluation)
+    write_sheet(:prices, [
+      "2027-01-01,lamp,br,100", "2027-01-04,lamp,br,102", "2027-01-01,rug,br,100",
+      "2027-01-04,rug,br,100.01",
+    ])
+    write_sheet(:promotions, ["2027-01-02,2027-01-06,*,br,10", "2027-01-05,2027-01-06,*,br,20"])
+    expect_output(
+      "--data shop --publish",
+      """
+        date,item,country,currency,price,was
+        2027-01-01,lamp,br,BRL,499.90,
+        2027-01-01,rug,br,BRL,499.90,
+        2027-01-02,lamp,br,BRL,449.90,499.90
+        2027-01-02,rug,br,BRL,449.90,499.90
+        2027-01-04,lamp,br,BRL,458.90,499.90
+        2027-01-05,lamp,br,BRL,407.90,499.90
+        2027-01-05,rug,br,BRL,399.90,499.90
+        2027-01-07,lamp,br,BRL,509.90,
+        2027-01-07,rug,br,BRL,499.90,
+        2027-01-15,rug,br,BRL,589.90,
+        2027-01-18,lamp,br,BRL,601.90,
+        """,
+    )
   })
 }
