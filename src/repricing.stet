@@ -286,9 +286,9 @@ pub fn Policy.shelves(self, endings: Endings, currency: Str, quotes: [Quote]) ->
     }
   }
 
-  // A shopper never sees the rate move a price that hasn't rested, unless it has really jumped.
+  // The rate alone never moves a regular price that hasn't rested, unless it has really jumped.
   claim every day in 1..quotes.size {
-    if quotes[day].terms == quotes[day - 1].terms and is_change(result, day) {
+    if quotes[day].terms.cents == quotes[day - 1].terms.cents and is_change(result, day) {
       @has_rested(result, day) or @is_jump(result[day - 1].anchor, quotes[day].converted)
     }
   }
@@ -521,8 +521,9 @@ spec fn Policy.has_rested(self, shelves: [Shelf], day: Int) -> Bool {
     and every earlier in day - @rest_days + 1..day { not is_change(shelves, earlier) }
 }
 
+// Was the regular price launched or changed on this day? A discount never does either.
 spec fn is_change(shelves: [Shelf], day: Int) -> Bool {
-  day == 0 or shelves[day].tag.price != shelves[day - 1].tag.price
+  day == 0 or shelves[day].regular != shelves[day - 1].regular
 }
 
 spec fn is_last_change(day: Int, shelves: [Shelf]) -> Bool {

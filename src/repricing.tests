@@ -218,3 +218,27 @@ test "a jump's price is a promotion's low, even if it stood for one day" {
   expect jumpy.tags([quote(10_000), quote(9000), quote(10_000), sale(10_000, 20)])[3]
     == Tag { price: 7999, former: 8999 }
 }
+
+type ShortWait = Int where 1 <= it <= 6
+
+// The rate moves once and stays, so a discount could only put the price's one change off.
+test "past promotions leave a price where it would have been without them" (
+  discounts: [PercentOff?; 12],
+  confirm_days: ShortWait,
+  rest_days: ShortWait,
+  jump: Threshold?,
+) {
+  policy = Policy { confirm_days, rest_days, jump }
+  var plain: List<Quote> = [quote(10_000)], quotes: List<Quote> = [quote(10_000)]
+  for discount in discounts {
+    plain.push(quote(15_000))
+    quotes.push(if discount is some(percent) { sale(15_000, percent) } else { quote(15_000) })
+  }
+
+  expected = policy.tags(plain)
+  for day, tag in policy.tags(quotes) {
+    if quotes[..day + 1].last_items(2).all(recent => recent.terms.percent_off is none) {
+      expect tag == expected[day]
+    }
+  }
+}

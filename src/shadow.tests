@@ -93,6 +93,7 @@ fn model_tags(policy: Policy, country: Country, quotes: [Quote]) -> List<Tag> {
       days_down = 0
     }
 
+    if nearest_right(country, anchor) != regular { age = 0 }
     regular = nearest_right(country, anchor)
     var tag = Tag { price: regular }
     if quote.terms.percent_off is some(percent) {
@@ -104,7 +105,6 @@ fn model_tags(policy: Policy, country: Country, quotes: [Quote]) -> List<Tag> {
       for earlier in tags.last_items(29) { low = min(low, earlier.price) }
     }
 
-    if index == 0 or tag.price != tags[index - 1].price { age = 0 }
     tags.push(tag)
   }
 
@@ -125,4 +125,38 @@ test "the new prices for a whole year agree with the model" {
     days = run(edit repricer, policy, item.label(), country, year.inputs(seed, item, country)).days
     expect days.map(day => day.shelf.tag) == model_tags(policy, country, days.map(day => day.quote))
   }
+}
+
+// The made-up year's promotions are far apart, so this test draws a busy seller's days. The ranges
+// are narrow, so that waits often run out, and amounts often round to the same price.
+type FewDays = Int where 1 <= it <= 5
+type SmallMove = Int where -8 <= it <= 8
+type SmallDiscount = Int where 1 <= it <= 30
+type Event = wait(FewDays) | rate(SmallMove) | reprice(SmallMove) | sale(SmallDiscount) | end_sale
+
+fn busy_inputs(events: [Event]) -> List<Input> {
+  var inputs = List<Input>()
+  var next = Input { date: year.date(1, 1), terms: Terms { cents: 2000 }, rate: 1_000_000 }
+  for event in events {
+    match event {
+      :wait(days) => inputs.grow_by(days, next)
+      :rate(percent) => next.rate = 1_000_000 + percent * 10_000
+      :reprice(dimes) => next.terms.cents = 2000 + dimes * 10
+      :sale(percent) => next.terms.percent_off = percent
+      :end_sale => next.terms.percent_off = none
+    }
+  }
+
+  inputs
+}
+
+test "a busy seller's new prices agree with the model" (
+  events: [Event; 100],
+  confirm_days: FewDays,
+  rest_days: FewDays,
+) {
+  policy = Policy { confirm_days, rest_days, jump: each(none, 7) }
+  var repricer = Repricer.new()
+  days = run(edit repricer, policy, Item.kettle.label(), :de, busy_inputs(events)).days
+  expect days.map(day => day.shelf.tag) == model_tags(policy, :de, days.map(day => day.quote))
 }
