@@ -13,8 +13,8 @@
 2. During a promotion, exchange rates alone never change my price, even if they jump.
 3. A "was" is a price that I could really have paid for that item in my country in the 30 days before
    the promotion, and I couldn't have paid less on any of them. It's higher than today's.
-4. Prices hold still: a rate changes one only when the drift is large enough, has lasted long
-   enough, and the price has rested since its last change, or else when the drift reaches `--jump`.
+4. Prices hold still: a rate alone changes a regular price only when the drift is large enough, has lasted
+   long enough, and the regular price has rested, or else when the drift reaches `--jump`.
 5. Prices don't get stuck: a drift that has earned a change gets it, and neither `--confirm` nor `--rest`
    ever holds back a jump.
 6. The report leaves out no day on which the two prices differ, and no change that led to it.
@@ -35,9 +35,6 @@ The owner has settled these:
   as it gave them, and the days on which it broke a rule are counted.
 - A seller may reprice in a promotion, at the frozen rate.
 - A sale price is rounded down, however much that deepens the discount.
-- A promotion's end restarts the rest. So a promotion ends at the frozen regular price, and the rate
-  has to wait its turn after that, unless it has jumped.
-- The rest runs from the last day that the price moved, so a promotion that doesn't move it restarts nothing.
 - Apart from a 30-day low's row, causes go back only to the changes that set the prices which last
   agreed. So a row can say "changed too recently" of a change that its table doesn't show.
 - A row needn't name rounding that a low hides.
@@ -77,7 +74,7 @@ The rest:
 - An amount halfway between two endings goes to the lower one.
 - A drift exactly at the threshold counts. The drift that's printed is rounded toward zero, and
   is left blank on the day of a new dollar price, or if the price was set from an amount of zero.
-- A launch, and a promotion's start, restart the rest like any other change of price.
+- A seller's change that leaves the regular price as it was doesn't restart the rest.
 - Days during a promotion or a rest count toward a drift's lasting. Days before the seller's latest
   change of dollar price don't.
 - A drift that rounds to the same price changes nothing, and goes on adding up.

@@ -44,7 +44,7 @@ that last day.
 | `--seed N` | picks the made-up year's exchange rates, so it's refused with `--data` | 1 |
 | `--drift PERCENT` | the drift that can earn a change | 3 |
 | `--confirm DAYS` | the days in a row that it has to last, on one side | 5 |
-| `--rest DAYS` | the days that a price holds after any change | 14 |
+| `--rest DAYS` | the days that a regular price holds after its launch or a change | 14 |
 | `--jump PERCENT` | the drift that's followed at once: above `--drift` and at most 100, with up to two decimals | off |
 
 It exits with 0 whether or not prices differ, with 2 for a bad option, refused files or a missing
@@ -89,14 +89,16 @@ each country, which gives that day's price list.
 ## The new rules
 - **Drift** is the gap between today's conversion and the one that the price was set from. The price
   follows it once it's large enough, has lasted, and the price has rested.
+- **The rest** runs from the launch, or from the last change of the regular price (the one before any
+  discount), even a seller's change in a promotion. A discount that starts, changes or ends restarts nothing.
 - **A jump** is a drift of at least `--jump`, up or down, whether it came overnight or built up. It needn't
   have lasted, and the price needn't have rested. The price goes to the ending nearest that day's
   conversion, later drift is measured from that conversion, and the rest starts again. If that ending is
   the price already, the drift goes on adding up. A jump still waits during a promotion, on the first day
   after one, and on a day when it would turn a seller's cut into a rise, or a rise into a cut.
 - **A seller's change** doesn't wait. It's converted at that day's rate, unless a cut would then raise
-  the regular price (the one before any discount), or a rise would lower it. In that case it keeps the
-  rate that was last used, and the drift waits its turn.
+  the regular price, or a rise would lower it. In that case it keeps the rate that was last used, and the
+  drift waits its turn.
 - **Endings.** A price is the nearest allowed one: .49 or .99 in Germany, .50 or .90 in Finland and
   Switzerland, 80 in Japan, .90 in Brazil, and .250, .500, .750 or .950 in Kuwait.
 - **A promotion** freezes the rate. Its discount comes off the regular price, and is rounded down to
@@ -180,7 +182,8 @@ those out as a table or as CSV, correctly and with none lost or out of order, is
 - The totals.
 - That `--on` shows the same prices and earlier rows as the whole year does.
 
-Two years of new prices are also compared with a separate, plain model, with and without jumps.
+The new prices are also compared with a separate, plain model, with and without jumps, for two made-up
+years and for random sellers who often change their prices and discounts.
 
 At run time, Python's answers are checked to be whole numbers in range, and the totals count each
 side's breaches of the spec's three rules. Python runs in a sandbox, without your files or the network.

@@ -31,7 +31,7 @@ data Options {
   on: Date?,  // stop on this day, and list only what differs then
   drift: Threshold = repricing.default_threshold,  // the drift that can earn a change, in percent
   confirm: WaitDays = repricing.default_confirm_days,  // the days in a row that it has to last
-  rest: WaitDays = repricing.default_rest_days,  // the days that a price holds after a change
+  rest: WaitDays = repricing.default_rest_days,  // the days that a new regular price holds
   // follow a drift this large at once, in percent (above --drift, at most 100) (off by default)
   jump: Percent?,
   publish: Bool,  // print only the changes of the new prices, as CSV, or with --on that day's list

@@ -18,7 +18,7 @@ pub const low_days = 30
 pub data Policy {
   threshold: Threshold = default_threshold,       // How far the converted amount has to drift.
   confirm_days: WaitDays = default_confirm_days,  // For how many days in a row, on the same side.
-  rest_days: WaitDays = default_rest_days,        // How long after the price's last change.
+  rest_days: WaitDays = default_rest_days,        // How long after the regular price last changed.
   jump: Threshold? = none,                        // How far it has to drift to skip both waits.
 }
 
@@ -65,6 +65,7 @@ pub data Shelf {
   // The low of today's promotion, even if it isn't shown. It's none outside a promotion, and in one
   // that has run since the launch.
   low: Price?,
+  // The day that `regular` was launched or last changed, which the rest runs from.
   changed_on: Size,
 }
 
@@ -221,7 +222,7 @@ fn Policy.next_shelf(
     shelf.tag = tag_for(endings, quote.terms, shelf.regular, low)
   }
 
-  if shelf.tag.price != yesterday.tag.price { shelf.changed_on = today }
+  if shelf.regular != yesterday.regular { shelf.changed_on = today }
   shelf
 }
 
