@@ -8,6 +8,8 @@
   to go straight from the sale price to the jump's.
 
 ## Rules that must always hold
+These are about one run's prices. README.md says, under Publishing, when they hold on the real shelf too.
+
 1. Every price is a whole, positive number of the currency's smallest unit, with an ending that its
    country allows.
 2. During a promotion, exchange rates alone never change my price, even if they jump.

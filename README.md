@@ -86,6 +86,20 @@ each country, which gives that day's price list.
     date,item,country,currency,price,was
     2027-11-15,headphones,br,BRL,658.90,778.90
 
+**Warning: you can rewrite the past.** Each run works out the whole past from today's files and options. It
+doesn't know what you really published, so it can't warn you. The rules hold on your real shelf only if you
+keep your pricing options (`--drift`, `--confirm`, `--rest` and `--jump`), and leave the rates, prices and
+discounts of published days as they were.
+
+Here are three ways to trip on that, for a $100 lamp in Brazil with 20% off on 11 to 20 February:
+- **Deleting a finished promotion.** At a rate of 5, after 30% off on 1 to 3 February, the second sale rightly
+  has no "was". Delete the finished sale's line, and it publishes "was 499.90", though shoppers had just
+  paid 349.90.
+- **Adding a late rate.** With `--jump 10` and a rate of 5, the sale is published as 399.90, was 499.90. Then
+  add a rate of 4.4 for 10 February, and it becomes 351.90, was 439.90. Your shelf never showed 439.90.
+- **Turning on `--jump`.** If the rate falls from 5.9 to 5 on 9 February, the sale is published as 471.90,
+  was 589.90. Then add `--jump 10`, and it becomes 399.90, was 499.90. Your shelf never showed 499.90.
+
 ## The new rules
 - **Drift** is the gap between today's conversion and the one that the price was set from. The price
   follows it once it's large enough, has lasted, and the price has rested.

@@ -972,3 +972,47 @@ test "a seller's change in a promotion restarts the rest if it moves the regular
     )
   })
 }
+
+// These three tests show README.md's ways to rewrite the past. Each has a sale from 11 February.
+const february_sale = "2027-02-11,2027-02-20,lamp,br,20"
+
+fn write_february_shop(rates: [Text]) {
+  write_sheet(:rates, rates)
+  write_sheet(:prices, ["2027-01-30,lamp,br,100"])
+  write_sheet(:promotions, [february_sale])
+}
+
+fn expect_february_sale(price_and_was: Str, options: Str = "") {
+  expect_output(
+    "--data shop --publish --on 2027-02-12 {options}",
+    "date,item,country,currency,price,was\n2027-02-11,lamp,br,BRL,{price_and_was}",
+  )
+}
+
+test "deleting a finished promotion rewrites the past" with scenarios {
+  with_tool(() => {
+    write_february_shop(["2027-01-30,BRL,5", "2027-02-09,BRL,5"])
+    write_sheet(:promotions, ["2027-02-01,2027-02-03,lamp,br,30", february_sale])
+    expect_february_sale("399.90,")
+    write_sheet(:promotions, [february_sale])
+    expect_february_sale("399.90,499.90")
+  })
+}
+
+test "adding a late rate rewrites the past" with scenarios {
+  rates: List<Text> = ["2027-01-30,BRL,5", "2027-02-09,BRL,5"]
+  with_tool(() => {
+    write_february_shop(rates)
+    expect_february_sale("399.90,499.90", "--jump 10")
+    write_sheet(:rates, rates + ["2027-02-10,BRL,4.4"])
+    expect_february_sale("351.90,439.90", "--jump 10")
+  })
+}
+
+test "turning on jumps rewrites the past" with scenarios {
+  with_tool(() => {
+    write_february_shop(["2027-01-30,BRL,5.9", "2027-02-09,BRL,5"])
+    expect_february_sale("471.90,589.90")
+    expect_february_sale("399.90,499.90", "--jump 10")
+  })
+}
