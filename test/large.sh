@@ -51,3 +51,10 @@ test "$(tail -n 3 report | grep -c ' 0$')" = 3
 "$PROGRAM" --data long --on 2099-12-31 --drift 0 --jump 0.01 > report
 grep -q 'new followed a jump$' report
 test "$(tail -n 3 report | grep -c ' 0$')" = 3
+
+# 720,000 promotion lines, none of which has started, take seconds and leave the list as it was.
+make_shop many 2027 2027 10000
+timeout 60 "$PROGRAM" --data many --publish --on 2027-01-07 > list
+test "$(wc -l < list)" -eq 60001
+rm many/promotions.csv
+"$PROGRAM" --data many --publish --on 2027-01-07 | cmp - list
