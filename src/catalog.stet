@@ -1,4 +1,5 @@
 // The owner's own rates, prices and promotions, and what they come to on each day.
+import cost
 import time { Date, DayNumber }
 import ./markets { Country }
 import ./money { Cents, Currency, PercentOff, Rate }
@@ -125,6 +126,11 @@ pub fn Catalog.inputs(self, item: Str, country: Country, last_day: DayNumber) ->
       }
   }
 
+  // Other items' lines add nothing to the work, however many there are.
+  claim if succeeds {
+    cost.steps() <= 1000 * (result.size + 1) * (@line_count(item) + item.size + 1)
+  }
+
   prices = @prices.get(item) else return []
   launch = launch_day(prices, country) else return []
   if launch > last_day { return [] }
@@ -153,6 +159,12 @@ pub fn Catalog.inputs(self, item: Str, country: Country, last_day: DayNumber) ->
   }
 
   inputs
+}
+
+// Counts the lines of prices and promotions that name this item, or every item.
+spec fn Catalog.line_count(self, item: Str) -> Int {
+  promotions = @promotions.count(line => line.item is not some(name) or name == item)
+  promotions + (@prices.get(item)?.size else 0)
 }
 
 spec fn Catalog.is_true_input(self, item: Str, country: Country, input: Input) -> Bool {
