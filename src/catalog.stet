@@ -14,15 +14,14 @@ pub type Prices = Map<(DayNumber, Country?), Cents>
 
 pub type Rates = Map<(DayNumber, Currency), Rate>
 
-pub data Promotion {
-  first: DayNumber,
-  last: DayNumber,
-  item: Text?,
-  country: Country?,
-  percent_off: PercentOff,
-}
+pub data Promotion { first: DayNumber, last: DayNumber, country: Country?, percent_off: PercentOff }
 
-pub data Catalog { rates: Rates, prices: Map<Text, Prices>, promotions: List<Promotion> }
+// Prices and promotions are kept by item, so that pricing one never visits another's lines.
+pub data Catalog {
+  rates: Rates,
+  prices: Map<Text, Prices>,
+  promotions: Map<Text?, List<Promotion>>,
+}
 
 // A day on which an item is on sale, and its currency has no rate.
 pub data Gap { day: DayNumber, currency: Currency }
@@ -52,6 +51,8 @@ fn launch_day(prices: Prices, country: Country) -> DayNumber? {
     if has_line(prices, country, day) { result is some(launch) and launch <= day }
   }
 
+  claim cost.steps() <= 100 * (prices.size + 1)
+
   prices.keys().filter(key => key.1 is none or key.1 == country).map(key => key.0).min()
 }
 
@@ -60,12 +61,35 @@ fn price_set_on(prices: Prices, country: Country, day: DayNumber) -> Cents? {
   prices.get((day, country)) else prices.get((day, none))
 }
 
-fn Promotion.covers(self, item: Str, country: Country) -> Bool {
-  (@item is not some(name) or name == item) and (@country is none or @country == country)
+fn Promotion.covers(self, country: Country) -> Bool { @country is none or @country == country }
+
+// Applies these lines to the deepest discount so far on each day from `first`. It visits only each
+// line's own days, since asking every line about every day is too slow for a large file.
+fn deepen(edit deepest: [PercentOff?], first: DayNumber, country: Country, lines: [Promotion]) {
+  claim every at, percent_off in deepest {
+    so_far = (old deepest)[at]
+    if percent_off == so_far {
+      every line in lines {
+        if line.applies(country, first + at) { line.percent_off <= (so_far else 0) }
+      }
+    } else {
+      (percent_off else 0) > (so_far else 0) and is_deepest(lines, country, first + at, percent_off)
+    }
+  }
+
+  claim cost.steps() <= lines.size * (deepest.size + 1)
+
+  for promotion in lines {
+    if not promotion.covers(country) { continue }
+    for at in max(promotion.first - first, 0)..min(promotion.last - first + 1, deepest.size) {
+      if deepest[at] is not some(percent_off) or percent_off < promotion.percent_off {
+        deepest[at] = promotion.percent_off
+      }
+    }
+  }
 }
 
-// Returns the deepest discount on each day from `first` through `last`. It visits only each line's
-// own days, since asking every line about every day is too slow for a large file.
+// Returns the deepest discount on each day from `first` through `last`.
 fn Catalog.discounts(
   self,
   item: Str,
@@ -77,19 +101,14 @@ fn Catalog.discounts(
 
   claim result.size == last - first + 1
   claim every at, percent_off in result {
-    is_deepest(@promotions, item, country, first + at, percent_off)
+    is_deepest(@promotions_for(item), country, first + at, percent_off)
   }
+
+  claim cost.steps() <= 200 * (result.size + 1) * (@line_count(item) + item.size + 1)
 
   var deepest: List<PercentOff?> = List.filled(last - first + 1, none)
-  for promotion in @promotions {
-    if not promotion.covers(item, country) { continue }
-    for at in max(promotion.first, first) - first..min(promotion.last, last) - first + 1 {
-      if deepest[at] is not some(percent_off) or percent_off < promotion.percent_off {
-        deepest[at] = promotion.percent_off
-      }
-    }
-  }
-
+  if @promotions.get(item) is some(lines) { deepen(edit deepest, first, country, lines) }
+  if @promotions.get(none) is some(lines) { deepen(edit deepest, first, country, lines) }
   deepest
 }
 
@@ -161,10 +180,14 @@ pub fn Catalog.inputs(self, item: Str, country: Country, last_day: DayNumber) ->
   inputs
 }
 
+// Returns the item's own lines, and those for every item.
+spec fn Catalog.promotions_for(self, item: Str) -> [Promotion] {
+  (@promotions.get(item) else []) + (@promotions.get(none) else [])
+}
+
 // Counts the lines of prices and promotions that name this item, or every item.
 spec fn Catalog.line_count(self, item: Str) -> Int {
-  promotions = @promotions.count(line => line.item is not some(name) or name == item)
-  promotions + (@prices.get(item)?.size else 0)
+  @promotions_for(item).size + (@prices.get(item)?.size else 0)
 }
 
 spec fn Catalog.is_true_input(self, item: Str, country: Country, input: Input) -> Bool {
@@ -172,7 +195,7 @@ spec fn Catalog.is_true_input(self, item: Str, country: Country, input: Input) -
   prices = @prices.get(item) else return false
   @is_rate_on(country.currency, today, input.rate)
     and is_price_on(prices, country, today, input.terms.cents)
-    and is_deepest(@promotions, item, country, today, input.terms.percent_off)
+    and is_deepest(@promotions_for(item), country, today, input.terms.percent_off)
 }
 
 spec fn Catalog.is_rate_on(self, currency: Currency, today: Int, rate: Rate) -> Bool {
@@ -211,27 +234,22 @@ pub spec fn Catalog.is_gap(self, item: Str, country: Country, today: Int) -> Boo
   @is_on_sale(item, country, today) and @lacks_rate(country.currency, today)
 }
 
-spec fn Promotion.applies(self, item: Str, country: Country, today: Int) -> Bool {
-  @first <= today <= @last
-    and (@item is not some(name) or name == item)
-    and (@country else country) == country
+spec fn Promotion.applies(self, country: Country, today: Int) -> Bool {
+  @first <= today <= @last and (@country else country) == country
 }
 
 spec fn is_deepest(
   lines: [Promotion],
-  item: Str,
   country: Country,
   today: Int,
   percent_off: PercentOff?,
 ) -> Bool {
   is_offered = percent_off is none or any line in lines {
-    line.applies(item, country, today) and line.percent_off == percent_off
+    line.applies(country, today) and line.percent_off == percent_off
   }
 
   is_offered and every line in lines {
-    if line.applies(item, country, today) {
-      percent_off is some(deepest) and line.percent_off <= deepest
-    }
+    if line.applies(country, today) { percent_off is some(deepest) and line.percent_off <= deepest }
   }
 }
 
@@ -260,7 +278,10 @@ pub proof fn only_earlier_lines_matter(
 
 spec fn Catalog.has_early_lines_of(self, other: Catalog, item: Str, today: Int) -> Bool {
   has_rates = every key, rate in other.rates { key.0 > today or @rates.get(key) == rate }
-  has_promotions = every line in other.promotions { line.first > today or @promotions.has(line) }
+  has_promotions = every line in other.promotions_for(item) {
+    line.first > today or @promotions_for(item).has(line)
+  }
+
   has_prices = other.prices.get(item) is not some(theirs) or every key, cents in theirs {
     key.0 > today or (@prices.get(item) is some(ours) and ours.get(key) == cents)
   }

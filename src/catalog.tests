@@ -24,7 +24,7 @@ fn Line.start(self) -> Int {
 }
 
 fn catalog_of(lines: [Line]) -> Catalog {
-  var catalog = Catalog { rates: Map(), prices: Map(), promotions: [] }
+  var catalog = Catalog { rates: Map(), prices: Map(), promotions: Map() }
   for line in lines {
     match line {
       :rate(day, place, rate) => catalog.rates[(day, place.country.currency)] = rate
@@ -34,13 +34,8 @@ fn catalog_of(lines: [Line]) -> Catalog {
       }
       :promotion(first, last, ware, place, percent_off) => {
         item = ware.map(named => "{named.name}")
-        catalog.promotions.push(Promotion {
-          first,
-          last,
-          item,
-          country: place?.country,
-          percent_off,
-        })
+        catalog.promotions.get_or_insert(item, [])
+          .push(Promotion { first, last, country: place?.country, percent_off })
       }
     }
   }

@@ -99,7 +99,7 @@ fn add_promotion(edit catalog: Catalog, cells: [Text]) {
   country = parse_country(code)
   whole = parse_units(percent, 0) else fail Problem.bad_percent
   percent_off = PercentOff.of(whole) else fail Problem.bad_percent
-  catalog.promotions.push(Promotion { first, last, item, country, percent_off })
+  catalog.promotions.get_or_insert(item, []).push(Promotion { first, last, country, percent_off })
 }
 
 // No valid cell has a line break, so each line is read by itself, and an open quote is blamed on
@@ -130,7 +130,7 @@ fn Sheet.each_row(self, contents: [u8], add: fn([Text]) fails Problem) {
 }
 
 pub fn parse(rates: [u8], prices: [u8], promotions: [u8]?) -> Catalog {
-  var catalog = Catalog { rates: Map(), prices: Map(), promotions: [] }
+  var catalog = Catalog { rates: Map(), prices: Map(), promotions: Map() }
   Sheet.rates.each_row(rates, cells => add_rate(edit catalog, cells))
   if catalog.rates.is_empty() { fail Fault.no_data(:rates) }
 

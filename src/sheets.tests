@@ -40,7 +40,8 @@ test "the ends of each range are accepted" {
   )
   expect catalog.rates.values() == [1, 1_000_000_000]
   expect catalog.prices.values().flat_map(prices => prices.values()) == [1, 100_000_000]
-  expect catalog.promotions.map(promotion => promotion.percent_off) == [1, 99]
+  expect catalog.promotions.values().flat_map(lines => lines.map(line => line.percent_off))
+    == [1, 99]
 }
 
 test "a number is plain digits" {
