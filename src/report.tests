@@ -122,18 +122,13 @@ test "a former price that's rounded differently is put down to rounding" {
     .ends_with("79.99 (was 99.99)  ≠  79.99 (was 100.49)  20% off begins; rounded differently\n")
 }
 
-// To find out whether the drift mattered, this replays the day with a rate that has never moved.
-test "a promotion's start or end blames the drift if it mattered, and else the rounding" (
-  seed: Int,
-  policy: Policy,
-  item: Item,
-  country: markets.Country,
-) {
+// Checks the row of each day on which a discount starts, changes or ends. To find out whether the
+// drift mattered, it replays the day with a rate that has never moved.
+fn expect_true_blame(policy: Policy, item: Item, country: Country, inputs: [Input]) {
   var repricer = Repricer.new()
-  inputs = year.inputs(seed, item, country)
   days = shadow.run(edit repricer, policy, item.label(), country, inputs).days
   for at, day in days {
-    if day.shelf.reason != :promotion_changed { continue }
+    if at == 0 or inputs[at].terms.percent_off == inputs[at - 1].terms.percent_off { continue }
 
     var fresh = Repricer.new()
     steady = [Input { ..inputs[at - 1], rate: inputs[at].rate }, inputs[at]]
@@ -141,15 +136,37 @@ test "a promotion's start or end blames the drift if it mattered, and else the r
     drift_mattered =
       replayed.shelf.tag.price != day.shelf.tag.price or replayed.shelf.regular != day.shelf.regular
 
-    // A low from before yesterday's price parts the two "was" prices, however they're rounded.
-    has_older_low = day.shelf.low is some(low) and low < days[at - 1].shelf.tag.price
-    is_down_to_low = has_older_low and day.old_tag.price == day.shelf.tag.price
+    // A low that isn't the regular price parts the two "was" prices, however they're rounded.
+    is_down_to_low = day.shelf.low != day.shelf.regular and day.old_tag.price == day.shelf.tag.price
 
     written = row(country, days, at).join(" ")
-    expect written.contains("drift") == drift_mattered
+    is_repriced = inputs[at].terms.cents != inputs[at - 1].terms.cents
+    expect written.contains("drift") == (drift_mattered and not is_repriced)
     expect written.contains("rounded")
       == (written.contains("≠") and not drift_mattered and not is_down_to_low)
   }
+}
+
+test "a promotion's start or end blames the drift if it mattered, and else the rounding" (
+  seed: Int,
+  policy: Policy,
+  item: Item,
+  country: markets.Country,
+) {
+  expect_true_blame(policy, item, country, year.inputs(seed, item, country))
+}
+
+// The moves are small, so that the old price often holds, and the drift often doesn't matter.
+type NearTenDollars = Int where 1000 <= it <= 1060
+type NearPar = Int where 100 <= it <= 103
+type TinyDiscount = Int where 1 <= it <= 8
+
+test "the blame is the same whatever else happens on the day that a discount changes" (
+  days: [(NearPar, NearTenDollars, TinyDiscount?); 30],
+) {
+  inputs = days.map(((rate, cents, percent_off)) => input(1, rate * 10_000, cents, percent_off))
+  policy = Policy { threshold: 0.5, confirm_days: 1, rest_days: 2, jump: 2 }
+  expect_true_blame(policy, :kettle, each(:de, :fi), inputs)
 }
 
 test "a price that converted to nothing is listed, with no drift" {
