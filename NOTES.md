@@ -70,9 +70,11 @@ The files of `--data`:
 
 The rest:
 - A price differs if either the price or its "was" does.
-- When a promotion starts or ends, the report names the drift only if that day's rate would give
+- When a discount starts, changes or ends, the report blames the drift only if that day's rate would give
   another regular price. Otherwise it puts a difference down to rounding, unless the prices agree
-  and the low isn't the regular price, since the two sides' "was" then mean different things.
+  and the low isn't the regular price, since the two sides' "was" then mean different things. It names
+  rounding by that test whether or not the seller also reprices, the old price holds, or the new one
+  follows the rate, and before the new side's notes.
 - An amount halfway between two endings goes to the lower one.
 - A drift exactly at the threshold counts. The drift that's printed is rounded toward zero, and
   is left blank on the day of a new dollar price, or if the price was set from an amount of zero.

@@ -73,7 +73,8 @@ fn explanation(country: Country, days: [Day], at: Size) -> Text {
   reason = day.shelf.reason
   old_changed = differences.old_changed(days, at)
   seller_changed = differences.seller_changed(days, at)
-  var notes = seller_notes(if at == 0 { none } else { days[at - 1].quote.terms }, day.quote.terms)
+  before = days.get(at - 1)?.quote.terms
+  var notes = seller_notes(before, day.quote.terms)
   if not old_changed {
     notes.push("old held")
   } else if not seller_changed {
@@ -81,8 +82,9 @@ fn explanation(country: Country, days: [Day], at: Size) -> Text {
   }
 
   // If both sides answered the seller with prices that are right for today's rate, only rounding
-  // can part them. The old module always reprices for a promotion, even if its tag stays the same.
-  old_repriced = reason == :promotion_changed or (seller_changed and old_changed)
+  // can part them. The old module always reprices when the discount changes, even to the same tag.
+  discount_changed = before?.percent_off != day.quote.terms.percent_off
+  old_repriced = discount_changed or (seller_changed and old_changed)
   is_current = day.shelf.regular == country.endings().nearest(day.quote.converted)
   if old_repriced and is_current and amounts_differ(day) { notes.push("rounded differently") }
 
