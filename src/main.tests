@@ -1066,3 +1066,125 @@ test "rounding is named when the seller reprices as a promotion ends" with scena
     )
   })
 }
+
+test "a jump is followed on the one day between two promotions" with scenarios {
+  with_tool(() => {
+    write_sheet(:rates, devaluation)
+    write_sheet(:prices, ["2027-01-01,lamp,br,100"])
+    write_sheet(:promotions, [
+      "2027-01-02,2027-01-07,lamp,br,10", "2027-01-09,2027-01-14,lamp,br,10",
+    ])
+    expect_output(
+      "--data shop --jump 10",
+      """
+        lamp in Brazil (BRL): differs for 5 days, 2027-01-03 to 2027-01-07
+          date        converted    drift                  old     new                  why
+          2027-01-01     500.00                        499.90  =  499.90               launched at $100.00
+          2027-01-02     500.00    0.00%  449.90 (was 499.90)  =  449.90 (was 499.90)  10% off begins
+          2027-01-03     590.00  +18.00%  530.90 (was 589.90)  ≠  449.90 (was 499.90)  old followed the rate; new held (promotion)
+          2027-01-08     590.00  +18.00%               589.90  =  589.90               promotion ends; new followed a jump
+
+        lamp in Brazil (BRL): differs for 6 days, 2027-01-09 to 2027-01-14
+          date        converted    drift                  old     new                  why
+          2027-01-02     500.00    0.00%  449.90 (was 499.90)  =  449.90 (was 499.90)  10% off begins
+          2027-01-08     590.00  +18.00%               589.90  =  589.90               promotion ends; new followed a jump
+          2027-01-09     590.00    0.00%  530.90 (was 589.90)  ≠  530.90               10% off begins; new 30-day low is 449.90
+          2027-01-15     590.00    0.00%               589.90  =  589.90               promotion ends
+
+        11 of 19 daily prices differ.
+                                                           old  new
+          price changes                                      5    4
+            from rates alone                                 1    0
+            from rates alone, during a promotion             1    0
+          daily prices with an ending that isn't allowed     0    0
+          daily prices whose "was" had never been offered    5    0
+        """,
+    )
+  })
+}
+
+test "a drift is followed as a promotion ends, if it has been earned by then" with scenarios {
+  with_tool(() => {
+    write_sheet(:rates, [
+      "2027-01-01,EUR,0.9", "2027-01-03,EUR,0.96", "2027-01-13,EUR,0.96", "2027-01-18,EUR,0.96",
+    ])
+    write_sheet(:prices, ["2027-01-01,lamp,fi,100", "2027-01-01,rug,fi,100"])
+    write_sheet(:promotions, [
+      "2027-01-02,2027-01-14,lamp,fi,10", "2027-01-02,2027-01-13,rug,fi,10",
+    ])
+    expect_output(
+      "--data shop",
+      """
+        lamp in Finland (EUR): differs for 18 days, 2027-01-01 to 2027-01-18
+          date        converted   drift                old     new                why
+          2027-01-01      90.00                      89.99  ≠  89.90              launched at $100.00; rounded differently
+          2027-01-02      90.00   0.00%  80.99 (was 89.99)  ≠  80.90 (was 89.90)  10% off begins; rounded differently
+          2027-01-03      96.00  +6.66%  85.99 (was 95.99)  ≠  80.90 (was 89.90)  old followed the rate; new held (promotion)
+          2027-01-15      96.00  +6.66%              95.99  ≠  95.90              promotion ends; rounded differently; new followed a lasting drift
+          2027-01-18      96.00   0.00%              95.99  ≠  95.90              old held; new held (small drift)
+
+        rug in Finland (EUR): differs for 18 days, 2027-01-01 to 2027-01-18
+          date        converted   drift                old     new                why
+          2027-01-01      90.00                      89.99  ≠  89.90              launched at $100.00; rounded differently
+          2027-01-02      90.00   0.00%  80.99 (was 89.99)  ≠  80.90 (was 89.90)  10% off begins; rounded differently
+          2027-01-03      96.00  +6.66%  85.99 (was 95.99)  ≠  80.90 (was 89.90)  old followed the rate; new held (promotion)
+          2027-01-14      96.00  +6.66%              95.99  ≠  89.90              promotion ends; new ignored the drift
+          2027-01-15      96.00  +6.66%              95.99  ≠  95.90              old held; new followed a lasting drift
+          2027-01-18      96.00   0.00%              95.99  ≠  95.90              old held; new held (small drift)
+
+        36 of 36 daily prices differ.
+                                                           old  new
+          price changes                                      6    5
+            from rates alone                                 2    1
+            from rates alone, during a promotion             2    0
+          daily prices with an ending that isn't allowed    36    0
+          daily prices whose "was" had never been offered   23    0
+        """,
+    )
+  })
+}
+
+test "a jump is followed as a promotion ends, even to the sale's own price" with scenarios {
+  with_tool(() => {
+    write_sheet(:rates, ["2027-01-01,BRL,5", "2027-01-03,BRL,4.5", "2027-01-06,BRL,4.5"])
+    write_sheet(:prices, ["2027-01-01,lamp,br,100"])
+    write_sheet(:promotions, ["2027-01-02,2027-01-04,lamp,br,10"])
+    expect_output(
+      "--data shop --jump 10",
+      """
+        lamp in Brazil (BRL): differs for 2 days, 2027-01-03 to 2027-01-04
+          date        converted    drift                  old     new                  why
+          2027-01-01     500.00                        499.90  =  499.90               launched at $100.00
+          2027-01-02     500.00    0.00%  449.90 (was 499.90)  =  449.90 (was 499.90)  10% off begins
+          2027-01-03     450.00  -10.00%  404.90 (was 449.90)  ≠  449.90 (was 499.90)  old followed the rate; new held (promotion)
+          2027-01-05     450.00  -10.00%               449.90  =  449.90               promotion ends; new followed a jump
+
+        2 of 6 daily prices differ.
+                                                           old  new
+          price changes                                      3    1
+            from rates alone                                 1    0
+            from rates alone, during a promotion             1    0
+          daily prices with an ending that isn't allowed     0    0
+          daily prices whose "was" had never been offered    0    0
+        """,
+    )
+  })
+}
+
+test "a seller's cut as a promotion ends isn't turned into a rise by a jump" with scenarios {
+  with_tool(() => {
+    write_sheet(:rates, devaluation)
+    write_sheet(:prices, ["2027-01-01,lamp,br,100", "2027-01-05,lamp,br,99"])
+    write_sheet(:promotions, ["2027-01-02,2027-01-04,lamp,br,10"])
+    expect_output(
+      "--data shop --jump 10 --publish",
+      """
+        date,item,country,currency,price,was
+        2027-01-01,lamp,br,BRL,499.90,
+        2027-01-02,lamp,br,BRL,449.90,499.90
+        2027-01-05,lamp,br,BRL,494.90,
+        2027-01-06,lamp,br,BRL,583.90,
+        """,
+    )
+  })
+}
