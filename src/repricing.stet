@@ -240,10 +240,10 @@ pub fn Policy.shelves(self, endings: Endings, currency: Str, quotes: [Quote]) ->
     }
   }
 
-  // A rate can't slip in on the day that a promotion starts, changes or ends, either.
+  // A rate can't slip in on the day that a promotion starts or changes, either.
   claim every day in 1..quotes.size {
     if quotes[day].terms.cents == quotes[day - 1].terms.cents
-        and quotes[day].terms != quotes[day - 1].terms {
+        and quotes[day].terms.percent_off is not none {
       result[day].regular == result[day - 1].regular
     }
   }
@@ -310,6 +310,13 @@ pub fn Policy.shelves(self, endings: Endings, currency: Str, quotes: [Quote]) ->
   claim every day in 1..quotes.size {
     if quotes[day].terms == quotes[day - 1].terms {
       (result[day].tag != result[day - 1].tag) == (result[day].reason is :drift_earned | :jumped)
+    }
+  }
+
+  // When a discount changes too, the same goes for the regular price.
+  claim every day in 1..quotes.size {
+    if quotes[day].terms.cents == quotes[day - 1].terms.cents {
+      is_change(result, day) == (result[day].reason is :drift_earned | :jumped)
     }
   }
 
@@ -441,8 +448,9 @@ pub spec fn shows_low(shelf: Shelf) -> Bool {
   }
 }
 
+// Has this day no discount and no new dollar price? It may be the first after a promotion.
 spec fn is_ordinary(quotes: [Quote], day: Int) -> Bool {
-  quotes[day].terms.percent_off is none and quotes[day].terms == quotes[day - 1].terms
+  quotes[day].terms.percent_off is none and quotes[day].terms.cents == quotes[day - 1].terms.cents
 }
 
 spec fn Policy.earned_price(
@@ -457,7 +465,7 @@ spec fn Policy.earned_price(
   if has_waited or @is_jump(anchor, quotes[day].converted) {
     endings.nearest(quotes[day].converted)
   } else {
-    shelves[day - 1].tag.price
+    shelves[day - 1].regular
   }
 }
 
@@ -480,7 +488,8 @@ spec fn Policy.is_true_reason(
   has_to_wait = is_ordinary(quotes, day) and not is_jump
   has_lasted = has_to_wait and @has_lasted(anchor, quotes, day)
   fresh = endings.nearest(quotes[day].converted)
-  is_same_price = fresh == shelves[day - 1].tag.price
+  is_same_price = fresh == shelves[day - 1].regular
+  is_due = is_jump or (has_lasted and @has_rested(shelves, day))
   is_repriced = terms.cents != earlier.cents and terms.percent_off is none
   is_wrong_way = is_against_seller(quotes, day, shelves[day - 1].regular, fresh)
   match reason {
@@ -488,12 +497,13 @@ spec fn Policy.is_true_reason(
     :new_dollar_price => is_repriced and not is_wrong_way
     :new_dollar_price_at_last_rate => is_repriced and is_wrong_way
     :new_dollar_price_in_promotion => terms.cents != earlier.cents and terms.percent_off is not none
-    :promotion_changed => terms.cents == earlier.cents and terms.percent_off != earlier.percent_off
+    :promotion_changed =>
+      terms.cents == earlier.cents and terms != earlier and (is_same_price or not is_due)
     :frozen => terms == earlier and terms.percent_off is not none
-    :small_drift => has_to_wait and not is_large
-    :unconfirmed => has_to_wait and is_large and not has_lasted
-    :resting => has_lasted and not @has_rested(shelves, day)
-    :same_ending => (is_jump or (has_lasted and @has_rested(shelves, day))) and is_same_price
+    :small_drift => terms == earlier and has_to_wait and not is_large
+    :unconfirmed => terms == earlier and has_to_wait and is_large and not has_lasted
+    :resting => terms == earlier and has_lasted and not @has_rested(shelves, day)
+    :same_ending => terms == earlier and is_due and is_same_price
     :drift_earned => has_lasted and @has_rested(shelves, day) and not is_same_price
     :jumped => is_jump and not is_same_price
   }

@@ -237,8 +237,6 @@ test "past promotions leave a price where it would have been without them" (
 
   expected = policy.tags(plain)
   for day, tag in policy.tags(quotes) {
-    if quotes[..day + 1].last_items(2).all(recent => recent.terms.percent_off is none) {
-      expect tag == expected[day]
-    }
+    if quotes[day].terms.percent_off is none { expect tag == expected[day] }
   }
 }

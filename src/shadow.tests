@@ -83,7 +83,6 @@ fn model_tags(policy: Policy, country: Country, quotes: [Quote]) -> List<Tag> {
     has_waited = max(days_up, days_down) >= policy.confirm_days and age >= policy.rest_days
     is_earned = not is_sellers
       and quote.terms.percent_off is none
-      and quotes[index - 1].terms.percent_off is none
       and (is_jump or has_waited)
       and nearest_right(country, quote.converted) != regular
     if is_earned {
