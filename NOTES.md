@@ -1,11 +1,7 @@
 # Notes
 
 ## Open questions
-- **Should a jump go through on the first day after a promotion?** You settled that a promotion ends at
-  the frozen regular price, which it does whatever `--confirm` and `--rest` are. So a jump is followed on
-  the second day after it, and the item sells for one more day at the old rate: with `--jump 5`, headphones
-  in Brazil go from the sale's 614.90 to 768.90 on 1 December, and to 844.90 on the 2nd. The alternative is
-  to go straight from the sale price to the jump's.
+None.
 
 ## Rules that must always hold
 These are about one run's prices. README.md says, under Publishing, when they hold on the real shelf too.
@@ -18,10 +14,11 @@ These are about one run's prices. README.md says, under Publishing, when they ho
 4. Prices hold still: a rate alone changes a regular price only when the drift is large enough, has lasted
    long enough, and the regular price has rested, or else when the drift reaches `--jump`.
 5. Prices don't get stuck: a drift that has earned a change gets it, and neither `--confirm` nor `--rest`
-   ever holds back a jump.
+   ever holds back a jump. On a day with no discount and no new dollar price, past promotions never hold
+   back either.
 6. The report leaves out no day on which the two prices differ, and no change that led to it.
 7. The reason that the report gives for changing or holding a new price is the true one. It says "new
-   followed a jump" only if the drift really reached `--jump` and the price changed.
+   followed a jump" only if the drift really reached `--jump` and the regular price changed.
 8. A seller's cut never raises that day's regular price, and a seller's rise never lowers it, in a
    promotion or out of one, even if the rate jumps.
 9. A day's prices never depend on the order of my files' lines, or on a rate, price or promotion that
@@ -40,6 +37,10 @@ The owner has settled these:
 - Apart from a 30-day low's row, causes go back only to the changes that set the prices which last
   agreed. So a row can say "changed too recently" of a change that its table doesn't show.
 - A row needn't name rounding that a low hides.
+- If the regular price follows the rate on the first day after a promotion, the row's reason begins "promotion
+  ends", and ends "new followed a jump" or "new followed a lasting drift". That day uses the rate and restarts
+  the rest, even if the price equals yesterday's sale price. The totals don't count it as "from rates alone".
+- Questions 3 to 7, 11 and 12 in REVIEWS.md stay as built.
 
 A promotion's 30-day low:
 - It's the lowest new price in the 30 days before the promotion's first day, and it's shown as the
@@ -52,7 +53,7 @@ A promotion's 30-day low:
   row for the last day before the promotion on which the new price changed to it or was launched at it.
 
 Jumps:
-- A jump is followed only on a day with no promotion and no change by the seller, as a lasting drift is.
+- A jump is followed only on a day with no discount and no new dollar price, as a lasting drift is.
   One that had to wait isn't remembered: it's measured afresh on the first such day.
 - A seller's change that takes the day's rate is reported as the seller's, however far the rate has moved.
 - Any move from a converted amount of zero is a jump.

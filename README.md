@@ -109,15 +109,16 @@ Here are three ways to trip on that, for a $100 lamp in Brazil with 20% off on 1
 - **A jump** is a drift of at least `--jump`, up or down, whether it came overnight or built up. It needn't
   have lasted, and the price needn't have rested. The price goes to the ending nearest that day's
   conversion, later drift is measured from that conversion, and the rest starts again. If that ending is
-  the price already, the drift goes on adding up. A jump still waits during a promotion, on the first day
-  after one, and on a day when it would turn a seller's cut into a rise, or a rise into a cut.
+  the price already, the drift goes on adding up. A jump still waits during a promotion, and on a day when
+  it would turn a seller's cut into a rise, or a rise into a cut.
 - **A seller's change** doesn't wait. It's converted at that day's rate, unless a cut would then raise
   the regular price, or a rise would lower it. In that case it keeps the rate that was last used, and the
   drift waits its turn.
 - **Endings.** A price is the nearest allowed one: .49 or .99 in Germany, .50 or .90 in Finland and
   Switzerland, 80 in Japan, .90 in Brazil, and .250, .500, .750 or .950 in Kuwait.
 - **A promotion** freezes the rate. Its discount comes off the regular price, and is rounded down to
-  an ending. An unbroken run of discounted days is one promotion.
+  an ending. An unbroken run of discounted days is one promotion. On the first day after it, a jump or an
+  earned drift is followed as on any other day, straight from the sale price.
 - **The "was"** is the promotion's 30-day low, if that's above today's price. That's the lowest price
   in the 30 days before its first day, or in those since the launch, counting earlier sale prices.
 
@@ -145,18 +146,19 @@ a check, and it isn't proved that its own calls of `panic` are never reached.
   which panics if Python, at the same rate, converts fewer dollars to more or more to less.
 - A seller's change keeps the last rate exactly when there's a promotion, or the day's rate would move
   the regular price the wrong way.
-- An ordinary day is one with no new dollar price, and no promotion that day or the day before. On such a
-  day, the price goes to the ending nearest that day's conversion in two cases, and otherwise holds:
-  - the drift is large enough and has lasted, and the price has rested;
+- On a day with a discount, even a promotion's first, the regular price changes only if the dollar price does.
+- On a day with no discount and no new dollar price, even the first after a promotion, the price goes to the
+  ending nearest that day's conversion in two cases, and otherwise is yesterday's regular price:
+  - the drift is large enough and has lasted, and the regular price has rested;
   - the drift is a jump, whatever `--confirm` and `--rest` are. Without `--jump`, no drift is a jump.
 
-  That doesn't mean that a price always catches up. Frequent promotions or cuts can keep it at an old
-  rate all year, even after a jump.
-- Each day's reason is true. For a price that held, it's the first of these that applies: a promotion,
-  a small drift, a drift that hasn't lasted, too recent a change, and rounding to the same price. If the
-  drift is a jump, only the first and the last can apply.
-- The reason is a jump only if the drift reached `--jump` and the price changed. It's never a lasting
-  drift if the drift reached `--jump`.
+  That doesn't mean that a price always catches up. One long promotion, or frequent cuts, can keep it at
+  an old rate all year, even after a jump.
+- Each day's reason is true. If the seller changed nothing and the price held, it's the first of these that
+  applies: a promotion, a small drift, a drift that hasn't lasted, too recent a change, and rounding to the
+  same price. If the drift is a jump, only the first and the last can apply.
+- The reason is a jump only if the drift reached `--jump` and the regular price changed. It's never a
+  lasting drift if the drift reached `--jump`.
 
 **The listing:**
 - Each chosen item is run once in each chosen country, with your settings, on its own days up to `--on`.

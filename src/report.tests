@@ -141,7 +141,9 @@ fn expect_true_blame(policy: Policy, item: Item, country: Country, inputs: [Inpu
 
     written = row(country, days, at).join(" ")
     is_repriced = inputs[at].terms.cents != inputs[at - 1].terms.cents
-    expect written.contains("drift") == (drift_mattered and not is_repriced)
+    expect written.contains("ignored the drift") == (drift_mattered and not is_repriced)
+    expect written.contains("new followed")
+      == (day.shelf.regular != days[at - 1].shelf.regular and not is_repriced)
     expect written.contains("rounded")
       == (written.contains("≠") and not drift_mattered and not is_down_to_low)
   }

@@ -33,7 +33,7 @@ pub type Reason =
   | new_dollar_price
   | new_dollar_price_at_last_rate  // The day's rate would have moved the price the wrong way.
   | new_dollar_price_in_promotion
-  | promotion_changed  // One began or ended, or its discount changed.
+  | promotion_changed  // A discount began, changed or ended, and the regular price held.
   | drift_earned
   | jumped
   | frozen
@@ -102,12 +102,6 @@ fn Policy.is_confirmed(self, anchor: Amount, quotes: [Quote], cents: Cents, drif
 fn Policy.reason(self, endings: Endings, yesterday: Shelf, quotes: [Quote]) -> Reason {
   require quotes.size >= 2
 
-  claim if is_ordinary(quotes, quotes.size - 1) {
-    (result is :resting | :same_ending | :drift_earned | :jumped)
-      == (@has_lasted(yesterday.anchor, quotes, quotes.size - 1)
-        or @is_jump(yesterday.anchor, quotes[quotes.size - 1].converted))
-  }
-
   today = quotes.size - 1
   quote = quotes[today]
   if quote.terms.cents != quotes[today - 1].terms.cents {
@@ -119,9 +113,22 @@ fn Policy.reason(self, endings: Endings, yesterday: Shelf, quotes: [Quote]) -> R
     return if is_wrong_way { :new_dollar_price_at_last_rate } else { :new_dollar_price }
   }
 
-  if quote.terms != quotes[today - 1].terms { return :promotion_changed }
-  if quote.terms.percent_off is not none { return :frozen }
+  is_discounted = quote.terms.percent_off is not none
+  reason: Reason = if is_discounted { :frozen } else { @drift_reason(endings, yesterday, quotes) }
+  if quote.terms != quotes[today - 1].terms and not reason.uses_rate() { return :promotion_changed }
+  reason
+}
 
+// Says why the regular price follows the rate or holds, given no discount and no new dollar price.
+fn Policy.drift_reason(self, endings: Endings, yesterday: Shelf, quotes: [Quote]) -> Reason {
+  require quotes.size >= 2
+
+  claim (result is :resting | :same_ending | :drift_earned | :jumped)
+    == (@has_lasted(yesterday.anchor, quotes, quotes.size - 1)
+      or @is_jump(yesterday.anchor, quotes[quotes.size - 1].converted))
+
+  today = quotes.size - 1
+  quote = quotes[today]
   if @jump is some(jump) and Drift.measure(yesterday.anchor, quote.converted, jump) != :small {
     if endings.nearest(quote.converted) == yesterday.regular { return :same_ending }
     return :jumped

@@ -61,10 +61,16 @@ fn Policy.tags(self, quotes: [Quote]) -> List<Tag> {
   @shelves(euros, "EUR", quotes).map(shelf => shelf.tag)
 }
 
-test "a promotion ignores the rate from its first day, and ends at the former price" {
+test "a promotion ignores the rate from its first day through its last" {
+  (converted, price) = each((15_000, 14_999), (10_200, 9999))
   discounted = Tag { price: 7999, former: 9999 }
-  expect eager.tags([quote(10_000), sale(15_000, 20), sale(5000, 20), quote(15_000), quote(15_000)])
-    == [Tag { price: 9999 }, discounted, discounted, Tag { price: 9999 }, Tag { price: 14_999 }]
+  expect eager.tags([
+    quote(10_000),
+    sale(15_000, 20),
+    sale(5000, 20),
+    quote(converted),
+    quote(15_000),
+  ]) == [Tag { price: 9999 }, discounted, discounted, Tag { price }, Tag { price: 14_999 }]
 }
 
 test "a discount is rounded in the shopper's favor" {
@@ -100,7 +106,7 @@ test "a seller's cut in a promotion lowers the price, even after a devaluation" 
     quote(13_500, cents: 900),
   ])
   expect tags[2..]
-    == [Tag { price: 7199, former: 9999 }, Tag { price: 8999 }, Tag { price: 13_499 }]
+    == [Tag { price: 7199, former: 9999 }, Tag { price: 13_499 }, Tag { price: 13_499 }]
 }
 
 test "days at the seller's earlier price don't confirm a drift" {
@@ -198,8 +204,8 @@ test "a move to or from nothing is a jump, and staying there isn't" {
 test "a jump waits until a promotion has ended, and is followed only if it's still there" {
   (converted, price) = each((15_000, 14_999), (10_500, 9999))
   discounted = Tag { price: 7999, former: 9999 }
-  quotes = [quote(10_000), sale(15_000, 20), sale(15_000, 20), quote(15_000), quote(converted)]
-  expect jumpy.tags(quotes)[1..] == [discounted, discounted, Tag { price: 9999 }, Tag { price }]
+  quotes = [quote(10_000), sale(15_000, 20), sale(15_000, 20), quote(converted)]
+  expect jumpy.tags(quotes)[1..] == [discounted, discounted, Tag { price }]
 }
 
 test "a jump that would reverse a seller's change waits a day" {
