@@ -15,7 +15,7 @@ These are about one run's prices. README.md says, under Publishing, when they ho
    long enough, and the regular price has rested, or else when the drift reaches `--jump`.
 5. Prices don't get stuck: a drift that has earned a change gets it, and neither `--confirm` nor `--rest`
    ever holds back a jump. On a day with no discount and no new dollar price, past promotions never hold
-   back either.
+   back a jump or an earned drift.
 6. The report leaves out no day on which the two prices differ, and no change that led to it.
 7. The reason that the report gives for changing or holding a new price is the true one. It says "new
    followed a jump" only if the drift really reached `--jump` and the regular price changed.
@@ -76,6 +76,7 @@ The rest:
   and the low isn't the regular price, since the two sides' "was" then mean different things. It names
   rounding by that test whether or not the seller also reprices, the old price holds, or the new one
   follows the rate, and before the new side's notes.
+- When only the dollar price changes, rounding is named by that test only if the old price changed too.
 - An amount halfway between two endings goes to the lower one.
 - A drift exactly at the threshold counts. The drift that's printed is rounded toward zero, and
   is left blank on the day of a new dollar price, or if the price was set from an amount of zero.

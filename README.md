@@ -109,8 +109,8 @@ Here are three ways to trip on that, for a $100 lamp in Brazil with 20% off on 1
 - **A jump** is a drift of at least `--jump`, up or down, whether it came overnight or built up. It needn't
   have lasted, and the price needn't have rested. The price goes to the ending nearest that day's
   conversion, later drift is measured from that conversion, and the rest starts again. If that ending is
-  the price already, the drift goes on adding up. A jump still waits during a promotion, and on a day when
-  it would turn a seller's cut into a rise, or a rise into a cut.
+  the regular price already, the drift goes on adding up. A jump still waits during a promotion, and on a
+  day when it would turn a seller's cut into a rise, or a rise into a cut.
 - **A seller's change** doesn't wait. It's converted at that day's rate, unless a cut would then raise
   the regular price, or a rise would lower it. In that case it keeps the rate that was last used, and the
   drift waits its turn.

@@ -118,3 +118,7 @@ list? Each is a $100 item in Brazil, launched on 1 January, with 20% off from 11
   giving it its own output as prices.csv (refused).
 - 200,000 items for a day (23 seconds), a century of daily seller's changes (6 seconds), `--confirm 30000`, and
   a year of 500 items repriced daily in one long promotion (16 seconds).
+
+## Since these reviews
+Both bugs are fixed. The owner changed the rules for questions 1 and 2, had README.md warn of 8 to 10, and left
+the others as built.
