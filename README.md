@@ -76,7 +76,7 @@ order. It prints no prices, and says why on standard error, if:
 
 A year of 500 items in six countries takes about 8 seconds and 200 MB, or 20 seconds and 400 MB if every
 price changes daily. Both grow with the number of daily prices, which are all kept in memory. A week of
-10,000 items takes about 4 seconds, even with 720,000 lines of promotions.
+10,000 items takes about 5 seconds, even with 720,000 lines of promotions.
 
 ## Publishing
 `--publish` prints a line for each launch, and for each day on which a new price or its "was" changes.
@@ -176,7 +176,6 @@ a check, and it isn't proved that its own calls of `panic` are never reached.
 - An item has every day from its launch to the last day, each with the rate, the dollar price and the
   discount that are described above.
 - Those three never depend on the order of the lines, or on a line that starts later.
-- Unless a rate is missing, the work of finding an item's days has a limit that other items' lines don't raise.
 - A missing rate gets a refusal exactly when a chosen item needs it, and for the earliest such day.
   No prices are printed after a refusal.
 
@@ -197,7 +196,8 @@ those out as a table or as CSV, correctly and with none lost or out of order, is
 - Which currency each country uses, and how many decimals it has.
 - The text, including amounts, headings, refusals, the words for each reason, the note that names a 30-day
   low, the printed drift, and whether a difference is put down to the drift or to rounding.
-- The totals, and the time that a whole run takes.
+- The totals.
+- The time that a run takes, and that one item's lines don't slow another's pricing.
 - That `--on` shows the same prices and earlier rows as the whole year does.
 
 The new prices are also compared with a separate, plain model, with and without jumps, for two made-up

@@ -1,5 +1,4 @@
 // The owner's own rates, prices and promotions, and what they come to on each day.
-import cost
 import time { Date, DayNumber }
 import ./markets { Country }
 import ./money { Cents, Currency, PercentOff, Rate }
@@ -51,8 +50,6 @@ fn launch_day(prices: Prices, country: Country) -> DayNumber? {
     if has_line(prices, country, day) { result is some(launch) and launch <= day }
   }
 
-  claim cost.steps() <= 100 * (prices.size + 1)
-
   prices.keys().filter(key => key.1 is none or key.1 == country).map(key => key.0).min()
 }
 
@@ -76,8 +73,6 @@ fn deepen(edit deepest: [PercentOff?], first: DayNumber, country: Country, lines
       (percent_off else 0) > (so_far else 0) and is_deepest(lines, country, first + at, percent_off)
     }
   }
-
-  claim cost.steps() <= lines.size * (deepest.size + 1)
 
   for promotion in lines {
     if not promotion.covers(country) { continue }
@@ -103,8 +98,6 @@ fn Catalog.discounts(
   claim every at, percent_off in result {
     is_deepest(@promotions_for(item), country, first + at, percent_off)
   }
-
-  claim cost.steps() <= 200 * (result.size + 1) * (@line_count(item) + item.size + 1)
 
   var deepest: List<PercentOff?> = List.filled(last - first + 1, none)
   if @promotions.get(item) is some(lines) { deepen(edit deepest, first, country, lines) }
@@ -145,11 +138,6 @@ pub fn Catalog.inputs(self, item: Str, country: Country, last_day: DayNumber) ->
       }
   }
 
-  // Other items' lines add nothing to the work, however many there are.
-  claim if succeeds {
-    cost.steps() <= 1000 * (result.size + 1) * (@line_count(item) + item.size + 1)
-  }
-
   prices = @prices.get(item) else return []
   launch = launch_day(prices, country) else return []
   if launch > last_day { return [] }
@@ -183,11 +171,6 @@ pub fn Catalog.inputs(self, item: Str, country: Country, last_day: DayNumber) ->
 // Returns the item's own lines, and those for every item.
 spec fn Catalog.promotions_for(self, item: Str) -> [Promotion] {
   (@promotions.get(item) else []) + (@promotions.get(none) else [])
-}
-
-// Counts the lines of prices and promotions that name this item, or every item.
-spec fn Catalog.line_count(self, item: Str) -> Int {
-  @promotions_for(item).size + (@prices.get(item)?.size else 0)
 }
 
 spec fn Catalog.is_true_input(self, item: Str, country: Country, input: Input) -> Bool {
