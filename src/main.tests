@@ -3,6 +3,13 @@ import server/scenarios { CommandResult, run_command, write_file }
 
 fn with_tool(scene: fn()) { scenarios.run(main, autostart: false, scene) }
 
+// Writes one of the files that `--data shop` reads, with these lines under its header.
+fn write_sheet(sheet: sheets.Sheet, lines: [Text]) {
+  var contents = "{sheet.header}\n"
+  for line in lines { contents.add("{line}\n") }
+  write_file("shop/{sheet.name}.csv", contents)
+}
+
 fn headings(result: CommandResult) -> List<Text> {
   result.stdout.lines().filter(line => line.contains(": differs for ")).map(line => "{line}")
 }
@@ -416,21 +423,10 @@ test "the owner's own files are reported" with scenarios {
       "shop/rates.csv",
       "\u{feff}\"date\",\"currency\",\"rate\"\r\n2026-01-05,EUR,0.96\r\n2025-12-19,EUR,0.92\r\n\r\n\"2025-12-29\",\"EUR\",\"0.955\"\r\n2026-01-16,EUR,0.99\r\n2026-01-20,EUR,0.962\r\n",
     )
-    write_file(
-      "shop/prices.csv",
-      """
-        date,item,country,dollars
-        2025-12-20,desk-lamp,de,100
-        """,
-    )
-    write_file(
-      "shop/promotions.csv",
-      """
-        first,last,item,country,percent
-        2026-01-15,2026-01-18,desk-lamp,de,25
-        2026-01-06,2026-01-07,*,*,10
-        """,
-    )
+    write_sheet(:prices, ["2025-12-20,desk-lamp,de,100"])
+    write_sheet(:promotions, [
+      "2026-01-15,2026-01-18,desk-lamp,de,25", "2026-01-06,2026-01-07,*,*,10",
+    ])
     expect_output(
       "--data shop",
       """
@@ -460,43 +456,19 @@ test "the owner's own files are reported" with scenarios {
 
 test "the owner's own files are published, in full or for one day" with scenarios {
   with_tool(() => {
-    write_file(
-      "shop/rates.csv",
-      """
-        date,currency,rate
-        2028-02-25,EUR,0.92
-        2028-02-25,CHF,0.88
-        2028-02-25,JPY,150
-        2028-02-25,BRL,5.4
-        2028-02-25,KWD,0.307
-        2028-03-06,EUR,0.93
-        2028-03-06,CHF,0.87
-        2028-03-06,JPY,151.25
-        2028-03-06,BRL,5.5
-        2028-03-06,KWD,0.3071
-        """,
-    )
-    write_file(
-      "shop/prices.csv",
-      """
-        date,item,country,dollars
-        2028-03-05,mug,*,14
-        2028-02-26,mug,jp,15
-        2028-02-26,mug,*,12.5
-        2028-02-26,TV_55,jp,1299.99
-        2028-04-01,sofa,de,800
-        """,
-    )
-    write_file(
-      "shop/promotions.csv",
-      """
-        first,last,item,country,percent
-        2028-02-29,2028-02-29,mug,jp,30
-        2028-02-28,2028-03-01,*,jp,10
-        2028-03-02,2028-03-02,TV_55,*,15
-        2028-02-20,2028-02-27,mug,kw,20
-        """,
-    )
+    write_sheet(:rates, [
+      "2028-02-25,EUR,0.92", "2028-02-25,CHF,0.88", "2028-02-25,JPY,150", "2028-02-25,BRL,5.4",
+      "2028-02-25,KWD,0.307", "2028-03-06,EUR,0.93", "2028-03-06,CHF,0.87", "2028-03-06,JPY,151.25",
+      "2028-03-06,BRL,5.5", "2028-03-06,KWD,0.3071",
+    ])
+    write_sheet(:prices, [
+      "2028-03-05,mug,*,14", "2028-02-26,mug,jp,15", "2028-02-26,mug,*,12.5",
+      "2028-02-26,TV_55,jp,1299.99", "2028-04-01,sofa,de,800",
+    ])
+    write_sheet(:promotions, [
+      "2028-02-29,2028-02-29,mug,jp,30", "2028-02-28,2028-03-01,*,jp,10",
+      "2028-03-02,2028-03-02,TV_55,*,15", "2028-02-20,2028-02-27,mug,kw,20",
+    ])
     expect_output(
       "--data shop --publish",
       """
@@ -542,22 +514,8 @@ test "the owner's own files are published, in full or for one day" with scenario
 
 test "the smallest and largest numbers are priced, up to the last date" with scenarios {
   with_tool(() => {
-    write_file(
-      "shop/rates.csv",
-      """
-        date,currency,rate
-        2099-12-29,KWD,0.000001
-        2099-12-30,KWD,1000
-        """,
-    )
-    write_file(
-      "shop/prices.csv",
-      """
-        date,item,country,dollars
-        2099-12-29,pin,kw,0.01
-        2099-12-30,yacht,kw,1000000
-        """,
-    )
+    write_sheet(:rates, ["2099-12-29,KWD,0.000001", "2099-12-30,KWD,1000"])
+    write_sheet(:prices, ["2099-12-29,pin,kw,0.01", "2099-12-30,yacht,kw,1000000"])
     expect_output(
       "--data shop --on 2099-12-31",
       """
@@ -590,24 +548,10 @@ fn expect_refusal(args: Str, why: Str) {
 
 // The yen has no rate on 12 May.
 fn write_shop_with_gap() {
-  write_file(
-    "shop/rates.csv",
-    """
-      date,currency,rate
-      2026-05-01,EUR,0.92
-      2026-05-01,JPY,150
-      2026-05-12,EUR,0.92
-      2026-05-13,JPY,150
-      """,
-  )
-  write_file(
-    "shop/prices.csv",
-    """
-      date,item,country,dollars
-      2026-05-01,mug,de,12.50
-      2026-05-01,mug,jp,12.50
-      """,
-  )
+  write_sheet(:rates, [
+    "2026-05-01,EUR,0.92", "2026-05-01,JPY,150", "2026-05-12,EUR,0.92", "2026-05-13,JPY,150",
+  ])
+  write_sheet(:prices, ["2026-05-01,mug,de,12.50", "2026-05-01,mug,jp,12.50"])
 }
 
 test "a day with no rate is refused, unless the run ends before it" with scenarios {
@@ -628,7 +572,7 @@ test "a day with no rate is refused, unless the run ends before it" with scenari
 test "the day that's named is the earliest, among the chosen items and countries" with scenarios {
   with_tool(() => {
     write_shop_with_gap()
-    write_file("shop/prices.csv", "date,item,country,dollars\n2026-05-01,a,de,1\n2026-05-01,b,jp,1")
+    write_sheet(:prices, ["2026-05-01,a,de,1", "2026-05-01,b,jp,1"])
     expect_refusal("--data shop --on 2026-06-01", "no JPY rate stands on 2026-05-12")
     expect_refusal("--data shop --on 2026-06-01 --country de", "no EUR rate stands on 2026-05-23")
     expect_refusal("--data shop --on 2026-06-01 --item a", "no EUR rate stands on 2026-05-23")
@@ -638,16 +582,9 @@ test "the day that's named is the earliest, among the chosen items and countries
 test "a bad line is refused even if the run wouldn't use it" with scenarios {
   with_tool(() => {
     write_shop_with_gap()
-    write_file(
-      "shop/prices.csv",
-      """
-        date,item,country,dollars
-        2026-05-01,mug,jp,12.50
-
-        2026-05-01,mug,de,12.50
-        2026-05-01,mug,jp,13
-        """,
-    )
+    write_sheet(:prices, [
+      "2026-05-01,mug,jp,12.50", "", "2026-05-01,mug,de,12.50", "2026-05-01,mug,jp,13",
+    ])
     expect_refusal(
       "--data shop --country de --publish",
       "prices.csv:5: an earlier line has the same date, item and country",
@@ -658,7 +595,7 @@ test "a bad line is refused even if the run wouldn't use it" with scenarios {
 test "a file that can't be read or has no data is named" with scenarios {
   with_tool(() => {
     expect_refusal("--data shop", "shop/rates.csv: no such file or folder")
-    write_file("shop/rates.csv", "date,currency,rate\n")
+    write_sheet(:rates, [])
     expect_refusal("--data shop", "shop/prices.csv: no such file or folder")
     write_file("shop/prices.csv", "")
     expect_refusal("--data shop", "rates.csv has no data")
@@ -686,10 +623,7 @@ test "options that don't fit the files are refused" with scenarios {
 test "an item is named as written, even like an option or a made-up item" with scenarios {
   with_tool(() => {
     write_shop_with_gap()
-    write_file(
-      "shop/prices.csv",
-      "date,item,country,dollars\n2026-05-01,-h,fi,9\n2026-05-01,kettle,fi,9",
-    )
+    write_sheet(:prices, ["2026-05-01,-h,fi,9", "2026-05-01,kettle,fi,9"])
     for name in ["-h", "kettle"] {
       expect headings(run_command("--data shop --item {name}"))
         == ["{name} in Finland (EUR): differs for 13 days, 2026-05-01 to 2026-05-13"]
@@ -699,28 +633,12 @@ test "an item is named as written, even like an option or a made-up item" with s
 
 test "each jump is published on its day, and a smaller drift waits" with scenarios {
   with_tool(() => {
-    write_file(
-      "shop/rates.csv",
-      """
-        date,currency,rate
-        2027-03-01,BRL,5
-        2027-03-02,BRL,5.4999
-        2027-03-03,BRL,5.5
-        2027-03-04,BRL,4.9501
-        2027-03-05,BRL,4.95
-        2027-03-06,BRL,5.6
-        2027-03-07,BRL,5.85
-        2027-03-15,BRL,5.85
-        2027-03-22,BRL,5.85
-        """,
-    )
-    write_file(
-      "shop/prices.csv",
-      """
-        date,item,country,dollars
-        2027-03-01,lamp,br,100
-        """,
-    )
+    write_sheet(:rates, [
+      "2027-03-01,BRL,5", "2027-03-02,BRL,5.4999", "2027-03-03,BRL,5.5", "2027-03-04,BRL,4.9501",
+      "2027-03-05,BRL,4.95", "2027-03-06,BRL,5.6", "2027-03-07,BRL,5.85", "2027-03-15,BRL,5.85",
+      "2027-03-22,BRL,5.85",
+    ])
+    write_sheet(:prices, ["2027-03-01,lamp,br,100"])
     expect_output(
       "--data shop --jump 10 --publish",
       """
@@ -737,25 +655,11 @@ test "each jump is published on its day, and a smaller drift waits" with scenari
 
 test "a jump ends one table, starts the next, and is counted" with scenarios {
   with_tool(() => {
-    write_file(
-      "shop/rates.csv",
-      """
-        date,currency,rate
-        2027-03-01,BRL,5
-        2027-03-02,BRL,5.2
-        2027-03-03,BRL,5.4
-        2027-03-04,BRL,5.6
-        2027-03-06,BRL,5.8
-        2027-03-11,BRL,5.8
-        """,
-    )
-    write_file(
-      "shop/prices.csv",
-      """
-        date,item,country,dollars
-        2027-03-01,lamp,br,100
-        """,
-    )
+    write_sheet(:rates, [
+      "2027-03-01,BRL,5", "2027-03-02,BRL,5.2", "2027-03-03,BRL,5.4", "2027-03-04,BRL,5.6",
+      "2027-03-06,BRL,5.8", "2027-03-11,BRL,5.8",
+    ])
+    write_sheet(:prices, ["2027-03-01,lamp,br,100"])
     expect_output(
       "--data shop --jump 10",
       """
@@ -786,23 +690,10 @@ test "a jump ends one table, starts the next, and is counted" with scenarios {
 
 test "a cheap item's jump adds up until it reaches another ending" with scenarios {
   with_tool(() => {
-    write_file(
-      "shop/rates.csv",
-      """
-        date,currency,rate
-        2027-03-01,EUR,0.9
-        2027-03-02,EUR,1
-        2027-03-03,EUR,1.08
-        2027-03-04,EUR,1.25
-        """,
-    )
-    write_file(
-      "shop/prices.csv",
-      """
-        date,item,country,dollars
-        2027-03-01,pin,fi,1
-        """,
-    )
+    write_sheet(:rates, [
+      "2027-03-01,EUR,0.9", "2027-03-02,EUR,1", "2027-03-03,EUR,1.08", "2027-03-04,EUR,1.25",
+    ])
+    write_sheet(:prices, ["2027-03-01,pin,fi,1"])
     expect_output(
       "--data shop --jump 10",
       """
@@ -825,23 +716,8 @@ test "a cheap item's jump adds up until it reaches another ending" with scenario
 
 test "a jump's row names it, or says that it rounds to the same price" with scenarios {
   with_tool(() => {
-    write_file(
-      "shop/rates.csv",
-      """
-        date,currency,rate
-        2027-03-01,EUR,0.9
-        2027-03-02,EUR,0.94
-        2027-03-03,EUR,1.02
-        """,
-    )
-    write_file(
-      "shop/prices.csv",
-      """
-        date,item,country,dollars
-        2027-03-01,lamp,fi,100
-        2027-03-01,pin,fi,1
-        """,
-    )
+    write_sheet(:rates, ["2027-03-01,EUR,0.9", "2027-03-02,EUR,0.94", "2027-03-03,EUR,1.02"])
+    write_sheet(:prices, ["2027-03-01,lamp,fi,100", "2027-03-01,pin,fi,1"])
     expect_output(
       "--data shop --jump 7.5 --confirm 1 --rest 1",
       """
@@ -908,10 +784,6 @@ test "a jump has to be above the drift, whether that's given or not" with scenar
       expect run_command("--item kettle --country de {args}").exit_code == 0
     }
   })
-}
-
-fn write_sheet(sheet: sheets.Sheet, lines: [Text]) {
-  write_file("shop/{sheet.name}.csv", "{sheet.header}\n{lines.join("\n")}\n")
 }
 
 // Brazil's rate rises 18% on 3 January, and stays there.
