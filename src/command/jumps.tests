@@ -225,3 +225,28 @@ test "a seller's cut as a promotion ends isn't turned into a rise by a jump" wit
     )
   })
 }
+
+test "a seller's rise isn't turned into a cut by a jump, which follows a day later" with scenarios {
+  with_tool(() => {
+    write_sheet(:rates, ["2027-03-01,BRL,5", "2027-03-02,BRL,4", "2027-03-04,BRL,4"])
+    write_sheet(:prices, ["2027-03-01,lamp,br,100", "2027-03-02,lamp,br,110"])
+    expect_output(
+      "--data shop --jump 10",
+      """
+        lamp in Brazil (BRL): differs for 1 day, 2027-03-02 to 2027-03-02
+          date        converted    drift     old     new     why
+          2027-03-01     500.00           499.90  =  499.90  launched at $100.00
+          2027-03-02     440.00           439.90  ≠  549.90  seller's price is now $110.00; new kept its last rate
+          2027-03-03     440.00  -20.00%  439.90  =  439.90  old held; new followed a jump
+
+        1 of 4 daily prices differ.
+                                                           old  new
+          price changes                                      1    2
+            from rates alone                                 0    1
+            from rates alone, during a promotion             0    0
+          daily prices with an ending that isn't allowed     0    0
+          daily prices whose "was" had never been offered    0    0
+        """,
+    )
+  })
+}

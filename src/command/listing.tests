@@ -1,6 +1,6 @@
 // Which runs of days the report lists, for the whole year and with --on.
 import server/scenarios { CommandResult, run_command }
-import ./helpers { expect_listing, headings, with_tool }
+import ./helpers { expect_listing, expect_output, headings, with_tool, write_sheet }
 
 fn length_in(heading: Str) -> Int? {
   rest = try heading.cut_text("differs for ").1
@@ -97,5 +97,24 @@ test "a day lists the whole year's runs that cover it, as they stood then" with 
         expect run.last == day and last_row.starts_with(day) and last_row.contains("≠")
       }
     }
+  })
+}
+
+test "a day before every launch has only the totals" with scenarios {
+  with_tool(() => {
+    write_sheet(:rates, ["2027-03-01,BRL,5"])
+    write_sheet(:prices, ["2027-03-01,lamp,br,100"])
+    expect_output(
+      "--data shop --on 2027-02-28",
+      """
+        0 of 0 daily prices differ.
+                                                           old  new
+          price changes                                      0    0
+            from rates alone                                 0    0
+            from rates alone, during a promotion             0    0
+          daily prices with an ending that isn't allowed     0    0
+          daily prices whose "was" had never been offered    0    0
+        """,
+    )
   })
 }

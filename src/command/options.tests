@@ -1,6 +1,6 @@
 // Choosing the items, the countries, the made-up year and the settings.
 import server/scenarios { run_command }
-import ./helpers { headings, with_tool, write_sheet, write_shop_with_gap }
+import ./helpers { expect_output, headings, with_tool, write_sheet, write_shop_with_gap }
 
 test "an item and a country can be picked, which doesn't change their prices" with scenarios {
   with_tool(() => {
@@ -46,5 +46,24 @@ test "each of the three settings can hold a price all year" with scenarios {
 test "the defaults are those in README.md" with scenarios {
   with_tool(() => {
     expect run_command("") == run_command("--seed 1 --drift 3 --confirm 5 --rest 14")
+  })
+}
+
+test "a drift has to reach the threshold on one side for all the days of --confirm" with scenarios {
+  with_tool(() => {
+    write_sheet(:rates, [
+      "2027-03-01,BRL,5", "2027-03-02,BRL,5.15", "2027-03-04,BRL,4.85", "2027-03-07,BRL,4.9954",
+      "2027-03-12,BRL,4.9955", "2027-03-15,BRL,4.9955",
+    ])
+    write_sheet(:prices, ["2027-03-01,lamp,br,100"])
+    expect_output(
+      "--data shop --confirm 3 --rest 1 --publish",
+      """
+        date,item,country,currency,price,was
+        2027-03-01,lamp,br,BRL,499.90,
+        2027-03-06,lamp,br,BRL,484.90,
+        2027-03-14,lamp,br,BRL,499.90,
+        """,
+    )
   })
 }

@@ -109,3 +109,15 @@ test "the day that's named is the earliest, among the chosen items and countries
     expect_refusal("--data shop --on 2026-06-01 --item a", "no EUR rate stands on 2026-05-23")
   })
 }
+
+test "only the first fault is named" with scenarios {
+  with_tool(() => {
+    write_sheet(:rates, ["2027-03-01,EUR,0.92", "2027-03-02,EUR,.93"])
+    write_sheet(:prices, ["2027-03-01,mug,DE,10"])
+    write_sheet(:promotions, ["2027-03-05,2027-03-04,mug,de,10"])
+    expect_refusal(
+      "--data shop --publish",
+      "rates.csv:3: the rate has to be above 0 and at most 1000, with up to six decimals",
+    )
+  })
+}
