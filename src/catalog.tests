@@ -1,6 +1,5 @@
-import ./legacy { Repricer }
 import ./repricing { Policy }
-import ./shadow { Label }
+import ./samples { history_of }
 
 // There are few days, items and countries, so that lines often tie, touch and overlap.
 type EarlyDay = Int where 0 <= it <= 40
@@ -100,9 +99,8 @@ fn mug_days(
   country: Country,
   last_day: EarlyDay,
 ) -> List<shadow.Day> {
-  var repricer = Repricer.new()
   inputs = catalog_of(lines).inputs("mug", country, last_day)
-  shadow.run(edit repricer, policy, Label { name: "mug", title: "mug" }, country, inputs).days
+  history_of(inputs, policy, country: country).days
 }
 
 test "neither side's prices depend on a line that starts later" (

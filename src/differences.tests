@@ -19,6 +19,18 @@ fn day_of(old_price: Price, new_price: Price, reason: Reason = :small_drift) -> 
   }
 }
 
+fn sale_day(old_price: Price, new_price: Price, low: Price) -> Day {
+  var day = day_of(old_price, new_price, :frozen)
+  day.quote.terms.percent_off = 20
+  day.shelf.low = low
+  day
+}
+
+// Days on which both sides followed the rate to each of these prices.
+fn agreed(prices: [Price]) -> List<Day> { prices.map(price => day_of(price, price, :drift_earned)) }
+
+fn all_causes(days: [Day]) -> List<List<Size>> { find(days).map(run => run.causes(days)) }
+
 test "each difference is one whole run, even at either end of the year" {
   days = [day_of(1, 2), day_of(2, 2), day_of(3, 2), day_of(4, 2), day_of(4, 4), day_of(5, 4)]
   expect find(days) == [
@@ -50,7 +62,7 @@ test "the causes are each side's last earlier change, and every change since" {
     day_of(4, 5, :drift_earned),
     day_of(5, 5),
   ]
-  expect find(days).map(run => run.causes(days)) == [[0, 1, 2], [2, 3, 5, 7]]
+  expect all_causes(days) == [[0, 1, 2], [2, 3, 5, 7]]
 }
 
 test "the causes reach back past a promotion to the day that set the price" {
@@ -61,7 +73,7 @@ test "the causes reach back past a promotion to the day that set the price" {
     day_of(9, 9, :promotion_changed),
     day_of(8, 9),
   ]
-  expect find(days).map(run => run.causes(days)) == [[0, 1, 2, 3]]
+  expect all_causes(days) == [[0, 1, 2, 3]]
 }
 
 test "a seller's change is a cause even if no price moved" {
@@ -71,20 +83,8 @@ test "a seller's change is a cause even if no price moved" {
   }
 
   days = [day_of(1, 2), day_of(1, 2), unseen]
-  expect find(days).map(run => run.causes(days)) == [[0, 2]]
+  expect all_causes(days) == [[0, 2]]
 }
-
-fn sale_day(old_price: Price, new_price: Price, low: Price) -> Day {
-  var day = day_of(old_price, new_price, :frozen)
-  day.quote.terms.percent_off = 20
-  day.shelf.low = low
-  day
-}
-
-// Days on which both sides followed the rate to each of these prices.
-fn agreed(prices: [Price]) -> List<Day> { prices.map(price => day_of(price, price, :drift_earned)) }
-
-fn all_causes(days: [Day]) -> List<List<Size>> { find(days).map(run => run.causes(days)) }
 
 test "a low's cause is the last change to it, or the launch" {
   expect all_causes(agreed([5, 6, 5, 5, 7, 9]) + [sale_day(1, 2, low: 5)]) == [[2, 5, 6]]

@@ -1,32 +1,25 @@
-import ./legacy { Repricer }
 import ./money { Cents, PercentOff }
-import ./repricing { Policy, Terms }
+import ./repricing { Policy }
+import ./samples { history_of, input, year_history }
 import ./shadow { Input }
 import ./year { Item }
 
 // The days begin on 1 January, and a dollar always buys one unit.
-fn history_of(item: Item, country: Country, days: [(Cents, PercentOff?)]) -> History {
-  var repricer = Repricer.new(), inputs = List<Input>()
-  for at, (cents, percent_off) in days {
-    inputs.push(Input {
-      date: year.date(1, at + 1),
-      terms: Terms { cents, percent_off },
-      rate: 1_000_000,
-    })
-  }
-
-  shadow.run(edit repricer, Policy {}, item.label(), country, inputs)
+fn history_at_par(item: Item, country: Country, days: [(Cents, PercentOff?)]) -> History {
+  var inputs = List<Input>()
+  for at, (cents, percent_off) in days { inputs.push(input(at + 1, 1_000_000, cents, percent_off)) }
+  history_of(inputs, Policy {}, item, country)
 }
 
 test "the header is printed even if nothing has launched" {
-  histories = [history_of(:kettle, :de, [])]
+  histories = [history_at_par(:kettle, :de, [])]
   expect text(all_changes(histories)) == "date,item,country,currency,price,was"
   expect text(latest_changes(histories)) == "date,item,country,currency,price,was"
 }
 
 test "a change of the former price alone has a line, and a seller's that moves nothing has none" {
   history =
-    history_of(:kettle, :de, [(200_000, none), (200_001, none), (200_001, 20), (160_000, none)])
+    history_at_par(:kettle, :de, [(200_000, none), (200_001, none), (200_001, 20), (160_000, none)])
   expect all_changes([history]).map(line => row(line)) == [
     "2027-01-01,kettle,de,EUR,1999.99,",
     "2027-01-03,kettle,de,EUR,1599.99,1999.99",
@@ -36,9 +29,9 @@ test "a change of the former price alone has a line, and a seller's that moves n
 
 test "lines go by date, and then in the order of the histories" {
   histories = [
-    history_of(:kettle, :de, [(1000, none), (1000, none), (2000, none)]),
-    history_of(:bicycle, :de, [(1000, none), (3000, none), (3000, none)]),
-    history_of(:bicycle, :ch, [(1000, none), (4000, none), (4000, none)]),
+    history_at_par(:kettle, :de, [(1000, none), (1000, none), (2000, none)]),
+    history_at_par(:bicycle, :de, [(1000, none), (3000, none), (3000, none)]),
+    history_at_par(:bicycle, :ch, [(1000, none), (4000, none), (4000, none)]),
   ]
   latest: List<Text> = [
     "2027-01-02,bicycle,de,EUR,29.99,",
@@ -59,13 +52,7 @@ test "a shelf that follows the lines shows each day's new tag" (
   policy: Policy,
   item: Item,
 ) {
-  var repricer = Repricer.new(), histories = List<History>()
-  for country in [Country.jp, Country.kw] {
-    histories.push(
-      shadow.run(edit repricer, policy, item.label(), country, year.inputs(seed, item, country))
-    )
-  }
-
+  histories = [Country.jp, Country.kw].map(country => year_history(seed, policy, item, country))
   lines = all_changes(histories)
   var shelf = Map<Country, Tag>(), applied = 0
   for today in year.date(1, 1).through(year.date(12, 31)) {

@@ -1,23 +1,11 @@
-import ./legacy { Repricer }
-import ./markets
-import ./money { Cents, PercentOff, Rate }
+import ./money { PercentOff }
 import ./repricing { Policy }
+import ./samples { history_of, input }
 import ./shadow { Input }
 import ./year { Item }
 
-fn input(day: Int, rate: Rate, cents: Cents = 10_000, percent_off: PercentOff? = none) -> Input {
-  Input { date: year.date(1, day), terms: Terms { cents, percent_off }, rate }
-}
-
 fn listed(inputs: [Input]) -> Text {
-  var repricer = Repricer.new()
-  history = shadow.run(
-    edit repricer,
-    Policy { confirm_days: 2, rest_days: 3 },
-    Item.kettle.label(),
-    :de,
-    inputs,
-  )
+  history = history_of(inputs, Policy { confirm_days: 2, rest_days: 3 })
   differences.find(history.days).map(run => difference_text(history, run)).join("")
 }
 
@@ -77,9 +65,8 @@ test "each reason has its own words, beside the day's amounts in its currency" {
     input(15, 130_000_000, 900),
     input(16, 140_000_000, 900),
   ]
-  var repricer = Repricer.new()
   policy = Policy { confirm_days: 2, rest_days: 3, jump: 25 }
-  days = shadow.run(edit repricer, policy, Item.kettle.label(), :jp, inputs).days
+  days = history_of(inputs, policy, country: :jp).days
   expect Reason.all.all(reason => days.any(day => day.shelf.reason == reason))
   expect List.filled_by(days.size, at => row(:jp, days, at)[1..].join("|")).join("\n") == """
     980||980|=|980|launched at $10.00
@@ -125,14 +112,12 @@ test "a former price that's rounded differently is put down to rounding" {
 // Checks the row of each day on which a discount starts, changes or ends. To find out whether the
 // drift mattered, it replays the day with a rate that has never moved.
 fn expect_true_blame(policy: Policy, item: Item, country: Country, inputs: [Input]) {
-  var repricer = Repricer.new()
-  days = shadow.run(edit repricer, policy, item.label(), country, inputs).days
+  days = history_of(inputs, policy, item, country).days
   for at, day in days {
     if at == 0 or inputs[at].terms.percent_off == inputs[at - 1].terms.percent_off { continue }
 
-    var fresh = Repricer.new()
     steady = [Input { ..inputs[at - 1], rate: inputs[at].rate }, inputs[at]]
-    replayed = shadow.run(edit fresh, policy, item.label(), country, steady).days[1]
+    replayed = history_of(steady, policy, item, country).days[1]
     drift_mattered =
       replayed.shelf.tag.price != day.shelf.tag.price or replayed.shelf.regular != day.shelf.regular
 
@@ -153,7 +138,7 @@ test "a promotion's start or end blames the drift if it mattered, and else the r
   seed: Int,
   policy: Policy,
   item: Item,
-  country: markets.Country,
+  country: Country,
 ) {
   expect_true_blame(policy, item, country, year.inputs(seed, item, country))
 }
@@ -193,13 +178,13 @@ data Spell {
 }
 
 test "a reader can find each new former price of a run in an earlier row" (spells: List<Spell>) {
-  var inputs = List<Input>(), repricer = Repricer.new()
+  var inputs = List<Input>()
   for spell in spells {
     day = input(1, spell.rate_percent * 10_000, spell.dollars * 100, spell.percent_off)
     inputs.grow_by(spell.days, day)
   }
 
-  days = shadow.run(edit repricer, Policy {}, Item.kettle.label(), :de, inputs).days
+  days = history_of(inputs).days
   for run in differences.find(days) {
     causes = run.causes(days)
     for at in run.first..=run.last {

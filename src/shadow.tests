@@ -1,31 +1,21 @@
+import ./samples { history_of, input, year_history }
 import ./year { Item }
 
 test "both sides get the same days, and the new one uses Python's conversion" {
-  var repricer = Repricer.new()
-  inputs = [
-    Input { date: year.date(1, 1), terms: Terms { cents: 3900 }, rate: 920_000 },
-    Input { date: year.date(1, 2), terms: Terms { cents: 3900 }, rate: 950_000 },
-  ]
-  days = run(edit repricer, Policy {}, Item.kettle.label(), :de, inputs).days
+  inputs = [input(1, 920_000, 3900), input(2, 950_000, 3900)]
+  days = history_of(inputs).days
   expect days.map(day => day.date) == [year.date(1, 1), year.date(1, 2)]
   expect days.map(day => day.quote.converted) == [3588, 3705]
   expect days.map(day => day.old_tag.price) == [3599, 3699]
   expect days.map(day => day.shelf.tag.price) == [3599, 3599]
 
   Legacy.convert.answer_next(5000)
-  expect run(edit repricer, Policy {}, Item.kettle.label(), :fi, inputs).days[0].shelf.tag.price
-    == 4990
+  expect history_of(inputs, country: :fi).days[0].shelf.tag.price == 4990
 }
 
 test "a seller's cut in a promotion costs what Python makes of it at the frozen rate" {
-  var repricer = Repricer.new()
-  cut = Terms { cents: 13_900 }
-  inputs = [
-    Input { date: year.date(1, 1), terms: Terms { cents: 14_900 }, rate: 944_200 },
-    Input { date: year.date(1, 2), terms: Terms { ..cut, percent_off: 20 }, rate: 990_000 },
-    Input { date: year.date(1, 3), terms: cut, rate: 990_000 },
-  ]
-  days = run(edit repricer, Policy {}, Item.headphones.label(), :de, inputs).days
+  inputs = [input(1, 944_200, 14_900), input(2, 990_000, 13_900, 20), input(3, 990_000, 13_900)]
+  days = history_of(inputs).days
   expect Legacy.convert(13_900, 944_200, "EUR") == 13_124
   expect days.map(day => day.shelf.tag.price) == [14_049, 10_449, 13_099]
 }
@@ -119,9 +109,8 @@ test "the new prices for a whole year agree with the model" {
   )
   country = each(Country.all)
   seed = each(7, 51)  // The second has a cut that keeps its last rate.
-  var repricer = Repricer.new()
   for item in Item.all {
-    days = run(edit repricer, policy, item.label(), country, year.inputs(seed, item, country)).days
+    days = year_history(seed, policy, item, country).days
     expect days.map(day => day.shelf.tag) == model_tags(policy, country, days.map(day => day.quote))
   }
 }
@@ -155,7 +144,6 @@ test "a busy seller's new prices agree with the model" (
   rest_days: FewDays,
 ) {
   policy = Policy { confirm_days, rest_days, jump: each(none, 7) }
-  var repricer = Repricer.new()
-  days = run(edit repricer, policy, Item.kettle.label(), :de, busy_inputs(events)).days
+  days = history_of(busy_inputs(events), policy).days
   expect days.map(day => day.shelf.tag) == model_tags(policy, :de, days.map(day => day.quote))
 }

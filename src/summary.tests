@@ -1,25 +1,16 @@
-import ./legacy { Repricer }
 import ./markets { Country }
-import ./money { PercentOff, Rate }
-import ./repricing { Policy, Terms }
-import ./shadow { Input }
+import ./repricing { Policy }
+import ./samples { history_of, input, year_history }
 import ./year { Item }
 
-fn input(day: Int, rate: Rate, percent_off: PercentOff? = none) -> Input {
-  Input { date: year.date(1, day), terms: Terms { cents: 10_000, percent_off }, rate }
-}
-
 test "each of the old module's faults is counted" {
-  var repricer = Repricer.new()
   inputs = [
     input(1, 1_000_000),
     input(2, 1_020_000),
-    input(3, 1_000_000, 20),
-    input(4, 1_100_000, 20),
+    input(3, 1_000_000, percent_off: 20),
+    input(4, 1_100_000, percent_off: 20),
   ]
-  histories = [Country.de, Country.fi].map(
-    country => shadow.run(edit repricer, Policy {}, Item.kettle.label(), country, inputs)
-  )
+  histories = [Country.de, Country.fi].map(country => history_of(inputs, country: country))
   expect text(histories) == """
     6 of 8 daily prices differ.
                                                        old  new
@@ -38,9 +29,8 @@ test "in any year, the new side breaks no rule" (
   item: Item,
   country: Country,
 ) {
-  var repricer = Repricer.new(), tally = Tally {}
-  history =
-    shadow.run(edit repricer, policy, item.label(), country, year.inputs(seed, item, country))
+  history = year_history(seed, policy, item, country)
+  var tally = Tally {}
   tally.add(country.endings(), history.days, day => day.shelf.tag)
   expect tally.bad_endings == 0 and tally.promotion_changes == 0 and tally.false_formers == 0
 }
