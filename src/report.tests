@@ -1,6 +1,5 @@
-import ./money { PercentOff }
 import ./repricing { Policy }
-import ./samples { history_of, input }
+import ./samples { BusySeller, Event, Range, history_of, input }
 import ./shadow { Input }
 import ./year { Item }
 
@@ -143,17 +142,19 @@ test "a promotion's start or end blames the drift if it mattered, and else the r
   expect_true_blame(policy, item, country, year.inputs(seed, item, country))
 }
 
-// The moves are small, so that the old price often holds, and the drift often doesn't matter.
-type NearTenDollars = Int where 1000 <= it <= 1060
-type NearPar = Int where 100 <= it <= 103
-type TinyDiscount = Int where 1 <= it <= 8
-
 test "the blame is the same whatever else happens on the day that a discount changes" (
-  days: [(NearPar, NearTenDollars, TinyDiscount?); 30],
+  events: [Event; 250],
 ) {
-  inputs = days.map(((rate, cents, percent_off)) => input(1, rate * 10_000, cents, percent_off))
+  // The moves are small, so that the old price often holds, and the drift often doesn't matter.
+  seller = BusySeller {
+    wait_days: Range { low: 1, high: 1 },
+    rate: Range { low: 1_000_000, high: 1_030_000, step: 10_000 },
+    cents: Range { low: 1000, high: 1060 },
+    percent_off: Range { low: 1, high: 8 },
+  }
+
   policy = Policy { threshold: 0.5, confirm_days: 1, rest_days: 2, jump: 2 }
-  expect_true_blame(policy, :kettle, each(:de, :fi), inputs)
+  expect_true_blame(policy, :kettle, each(:de, :fi), seller.inputs(events))
 }
 
 test "a price that converted to nothing is listed, with no drift" {
@@ -166,25 +167,16 @@ test "a price that converted to nothing is listed, with no drift" {
     """
 }
 
-// The made-up year has no promotions that are close together, so this test draws the seller's days.
-type SpellDays = Int where 1 <= it <= 35
-type NearHundred = Int where 90 <= it <= 110
-
-data Spell {
-  days: SpellDays,
-  dollars: NearHundred,
-  rate_percent: NearHundred,
-  percent_off: PercentOff?,
-}
-
-test "a reader can find each new former price of a run in an earlier row" (spells: List<Spell>) {
-  var inputs = List<Input>()
-  for spell in spells {
-    day = input(1, spell.rate_percent * 10_000, spell.dollars * 100, spell.percent_off)
-    inputs.grow_by(spell.days, day)
+test "a reader can find each new former price of a run in an earlier row" (events: [Event; 100]) {
+  // A wait can outlast a low's 30 days, so an earlier price is sometimes just out of reach.
+  seller = BusySeller {
+    wait_days: Range { low: 1, high: 35 },
+    rate: Range { low: 900_000, high: 1_100_000, step: 10_000 },
+    cents: Range { low: 9000, high: 11_000, step: 100 },
+    percent_off: Range { low: 1, high: 99 },
   }
 
-  days = history_of(inputs).days
+  days = history_of(seller.inputs(events)).days
   for run in differences.find(days) {
     causes = run.causes(days)
     for at in run.first..=run.last {

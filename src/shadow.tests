@@ -1,4 +1,4 @@
-import ./samples { history_of, input, year_history }
+import ./samples { BusySeller, Event, Range, history_of, input, year_history }
 import ./year { Item }
 
 test "both sides get the same days, and the new one uses Python's conversion" {
@@ -115,35 +115,22 @@ test "the new prices for a whole year agree with the model" {
   }
 }
 
-// The made-up year's promotions are far apart, so this test draws a busy seller's days. The ranges
-// are narrow, so that waits often run out, and amounts often round to the same price.
 type FewDays = Int where 1 <= it <= 5
-type SmallMove = Int where -8 <= it <= 8
-type SmallDiscount = Int where 1 <= it <= 30
-type Event = wait(FewDays) | rate(SmallMove) | reprice(SmallMove) | sale(SmallDiscount) | end_sale
-
-fn busy_inputs(events: [Event]) -> List<Input> {
-  var inputs = List<Input>()
-  var next = Input { date: year.date(1, 1), terms: Terms { cents: 2000 }, rate: 1_000_000 }
-  for event in events {
-    match event {
-      :wait(days) => inputs.grow_by(days, next)
-      :rate(percent) => next.rate = 1_000_000 + percent * 10_000
-      :reprice(dimes) => next.terms.cents = 2000 + dimes * 10
-      :sale(percent) => next.terms.percent_off = percent
-      :end_sale => next.terms.percent_off = none
-    }
-  }
-
-  inputs
-}
 
 test "a busy seller's new prices agree with the model" (
-  events: [Event; 100],
+  events: [Event; 200],
   confirm_days: FewDays,
   rest_days: FewDays,
 ) {
+  // The ranges are narrow, so that waits often run out, and amounts often round to the same price.
+  seller = BusySeller {
+    wait_days: Range { low: 1, high: 5 },
+    rate: Range { low: 920_000, high: 1_080_000, step: 10_000 },
+    cents: Range { low: 1920, high: 2080, step: 10 },
+    percent_off: Range { low: 1, high: 30 },
+  }
+
   policy = Policy { confirm_days, rest_days, jump: each(none, 7) }
-  days = history_of(busy_inputs(events), policy).days
+  days = history_of(seller.inputs(events), policy).days
   expect days.map(day => day.shelf.tag) == model_tags(policy, :de, days.map(day => day.quote))
 }
