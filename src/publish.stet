@@ -10,7 +10,7 @@ pub data Line { date: Date, item: Text, country: Country, tag: Tag }
 
 // Returns a line for the launch, and for each day on which the new price or its "was" changes.
 fn changes(history: History) -> List<Line> {
-  claim every line in result { is_change(history, line) }
+  claim every line in result { is_tag_change(history, line) }
   claim every at in 0..history.days.size {
     any line in result { is_in_force(history, line, at) }
   }
@@ -52,7 +52,7 @@ pub fn all_changes(histories: [History]) -> List<Line> {
   }
 
   claim every line in result {
-    any history in histories { is_change(history, line) }
+    any history in histories { is_tag_change(history, line) }
   }
 
   claim is_by_date(result)
@@ -60,7 +60,7 @@ pub fn all_changes(histories: [History]) -> List<Line> {
   var found = List<Line>()
   for index, history in histories {
     invariant every line in found {
-      any owner in histories { is_change(owner, line) }
+      any owner in histories { is_tag_change(owner, line) }
     }
 
     invariant every done in histories[..index] {
@@ -165,7 +165,7 @@ pub spec fn are_apart(histories: [History]) -> Bool {
   }
 }
 
-spec fn is_change_on(history: History, line: Line, at: Int) -> Bool {
+spec fn is_tag_change_on(history: History, line: Line, at: Int) -> Bool {
   days = history.days
   line.is_for(history)
     and line.date == days[at].date
@@ -173,14 +173,14 @@ spec fn is_change_on(history: History, line: Line, at: Int) -> Bool {
     and (at == 0 or line.tag != days[at - 1].shelf.tag)
 }
 
-spec fn is_change(history: History, line: Line) -> Bool {
-  any at in 0..history.days.size { is_change_on(history, line, at) }
+spec fn is_tag_change(history: History, line: Line) -> Bool {
+  any at in 0..history.days.size { is_tag_change_on(history, line, at) }
 }
 
 // Is this line the history's latest change as of the day `today`?
 spec fn is_in_force(history: History, line: Line, today: Int) -> Bool {
   any at in 0..today + 1 {
-    is_change_on(history, line, at)
+    is_tag_change_on(history, line, at)
       and every later in at..today + 1 { history.days[later].shelf.tag == line.tag }
   }
 }
@@ -189,7 +189,7 @@ proof fn line_in_force_is_shown(lines: [Line], histories: [History], history: Hi
   require 0 <= at < history.days.size, history.is_in_order(), is_by_date(lines)
   require are_apart(histories), histories.has(history)
   require every line in lines {
-    any owner in histories { is_change(owner, line) }
+    any owner in histories { is_tag_change(owner, line) }
   }
 
   require any line in lines { is_in_force(history, line, at) }
@@ -197,6 +197,6 @@ proof fn line_in_force_is_shown(lines: [Line], histories: [History], history: Hi
   claim shown(lines, history, history.days[at].date) == history.days[at].shelf.tag
 
   prove every line in lines {
-    if line.is_for(history) { is_change(history, line) }
+    if line.is_for(history) { is_tag_change(history, line) }
   }
 }

@@ -98,48 +98,61 @@ fn Policy.is_confirmed(self, anchor: Amount, quotes: [Quote], cents: Cents, drif
     )
 }
 
-// Says why today's price changes or holds. The quotes run from the launch through today.
-fn Policy.reason(self, endings: Endings, yesterday: Shelf, quotes: [Quote]) -> Reason {
+// Says whether today's drift is due to be followed, or else what it's waiting for.
+fn Policy.drift_reason(self, yesterday: Shelf, quotes: [Quote]) -> Reason {
   require quotes.size >= 2
 
-  today = quotes.size - 1
-  quote = quotes[today]
-  if quote.terms.cents != quotes[today - 1].terms.cents {
-    if quote.terms.percent_off is not none { return :new_dollar_price_in_promotion }
-
-    is_cut = quote.terms.cents < quotes[today - 1].terms.cents
-    fresh = endings.nearest(quote.converted)
-    is_wrong_way = if is_cut { fresh > yesterday.regular } else { fresh < yesterday.regular }
-    return if is_wrong_way { :new_dollar_price_at_last_rate } else { :new_dollar_price }
-  }
-
-  is_discounted = quote.terms.percent_off is not none
-  reason: Reason = if is_discounted { :frozen } else { @drift_reason(endings, yesterday, quotes) }
-  if quote.terms != quotes[today - 1].terms and not reason.uses_rate() { return :promotion_changed }
-  reason
-}
-
-// Says why the regular price follows the rate or holds, given no discount and no new dollar price.
-fn Policy.drift_reason(self, endings: Endings, yesterday: Shelf, quotes: [Quote]) -> Reason {
-  require quotes.size >= 2
-
-  claim (result is :resting | :same_ending | :drift_earned | :jumped)
+  claim (result is :resting | :drift_earned | :jumped)
     == (@has_lasted(yesterday.anchor, quotes, quotes.size - 1)
       or @is_jump(yesterday.anchor, quotes[quotes.size - 1].converted))
 
   today = quotes.size - 1
   quote = quotes[today]
+  drift = Drift.measure(yesterday.anchor, quote.converted, @threshold)
   if @jump is some(jump) and Drift.measure(yesterday.anchor, quote.converted, jump) != :small {
-    if endings.nearest(quote.converted) == yesterday.regular { return :same_ending }
-    return :jumped
+    :jumped
+  } else if drift == :small {
+    :small_drift
+  } else if not @is_confirmed(yesterday.anchor, quotes, quote.terms.cents, drift) {
+    :unconfirmed
+  } else if today - yesterday.changed_on < @rest_days {
+    :resting
+  } else {
+    :drift_earned
+  }
+}
+
+// Says which rate a new dollar price is converted at. `before` is the one that it replaces.
+fn seller_reason(endings: Endings, yesterday: Shelf, before: Cents, quote: Quote) -> Reason {
+  if quote.terms.percent_off is not none { return :new_dollar_price_in_promotion }
+
+  is_cut = quote.terms.cents < before
+  fresh = endings.nearest(quote.converted)
+  is_wrong_way = if is_cut { fresh > yesterday.regular } else { fresh < yesterday.regular }
+  if is_wrong_way { :new_dollar_price_at_last_rate } else { :new_dollar_price }
+}
+
+// Says why today's price changes or holds. The quotes run from the launch through today.
+fn Policy.reason(self, endings: Endings, yesterday: Shelf, quotes: [Quote]) -> Reason {
+  require quotes.size >= 2
+
+  quote = quotes[quotes.size - 1]
+  before = quotes[quotes.size - 2].terms
+  if quote.terms.cents != before.cents {
+    return seller_reason(endings, yesterday, before.cents, quote)
   }
 
-  drift = Drift.measure(yesterday.anchor, quote.converted, @threshold)
-  if drift == :small { return :small_drift }
-  if not @is_confirmed(yesterday.anchor, quotes, quote.terms.cents, drift) { return :unconfirmed }
-  if today - yesterday.changed_on < @rest_days { return :resting }
-  if endings.nearest(quote.converted) == yesterday.regular { return :same_ending }
-  :drift_earned
+  discount_changed = quote.terms.percent_off != before.percent_off
+  if quote.terms.percent_off is not none {
+    return if discount_changed { :promotion_changed } else { :frozen }
+  }
+
+  // With no discount, the rate may move the price, even on the first day after a promotion.
+  drift_reason = @drift_reason(yesterday, quotes)
+  is_due = drift_reason is :jumped | :drift_earned
+  if is_due and endings.nearest(quote.converted) != yesterday.regular { return drift_reason }
+  if discount_changed { return :promotion_changed }
+  if is_due { :same_ending } else { drift_reason }
 }
 
 // A discount is rounded down to an ending, so that shoppers get at least what was promised.
@@ -218,19 +231,17 @@ fn Policy.next_shelf(
 
   today = quotes.size - 1
   quote = quotes[today]
-  var shelf = Shelf { ..yesterday, reason: @reason(endings, yesterday, quotes), anchor: held, low }
-  if shelf.reason.uses_rate() {
-    shelf.anchor = quote.converted
-    shelf.rate = quote.rate
+  reason = @reason(endings, yesterday, quotes)
+  (anchor, rate) = if reason.uses_rate() {
+    (quote.converted, quote.rate)
+  } else {
+    (held, yesterday.rate)
   }
 
-  shelf.regular = endings.nearest(shelf.anchor)
-  if shelf.reason != :frozen {
-    shelf.tag = tag_for(endings, quote.terms, shelf.regular, low)
-  }
-
-  if shelf.regular != yesterday.regular { shelf.changed_on = today }
-  shelf
+  regular = endings.nearest(anchor)
+  tag = tag_for(endings, quote.terms, regular, low)
+  changed_on = if regular == yesterday.regular { yesterday.changed_on } else { today }
+  Shelf { tag, reason, regular, anchor, rate, low, changed_on }
 }
 
 // Returns the shelf on each day, given the quote for each day.
@@ -296,7 +307,7 @@ pub fn Policy.shelves(self, endings: Endings, currency: Str, quotes: [Quote]) ->
 
   // The rate alone never moves a regular price that hasn't rested, unless it has really jumped.
   claim every day in 1..quotes.size {
-    if quotes[day].terms.cents == quotes[day - 1].terms.cents and is_change(result, day) {
+    if quotes[day].terms.cents == quotes[day - 1].terms.cents and is_regular_change(result, day) {
       @has_rested(result, day) or @is_jump(result[day - 1].anchor, quotes[day].converted)
     }
   }
@@ -323,7 +334,7 @@ pub fn Policy.shelves(self, endings: Endings, currency: Str, quotes: [Quote]) ->
   // When a discount changes too, the same goes for the regular price.
   claim every day in 1..quotes.size {
     if quotes[day].terms.cents == quotes[day - 1].terms.cents {
-      is_change(result, day) == (result[day].reason is :drift_earned | :jumped)
+      is_regular_change(result, day) == (result[day].reason is :drift_earned | :jumped)
     }
   }
 
@@ -343,7 +354,10 @@ pub fn Policy.shelves(self, endings: Endings, currency: Str, quotes: [Quote]) ->
       }
     }
 
-    invariant if today > 0 { is_last_change(shelves[today - 1].changed_on, shelves) }
+    invariant if today > 0 {
+      is_last_regular_change(shelves[today - 1].changed_on, shelves)
+    }
+
     invariant if today > 0 and shelves[today - 1].low is some(low) {
       was_offered(low, shelves, today)
     }
@@ -536,18 +550,18 @@ spec fn Policy.is_jump(self, anchor: Int, converted: Int) -> Bool {
 
 spec fn Policy.has_rested(self, shelves: [Shelf], day: Int) -> Bool {
   day >= @rest_days
-    and every earlier in day - @rest_days + 1..day { not is_change(shelves, earlier) }
+    and every earlier in day - @rest_days + 1..day { not is_regular_change(shelves, earlier) }
 }
 
 // Was the regular price launched or changed on this day? A discount never does either.
-spec fn is_change(shelves: [Shelf], day: Int) -> Bool {
+spec fn is_regular_change(shelves: [Shelf], day: Int) -> Bool {
   day == 0 or shelves[day].regular != shelves[day - 1].regular
 }
 
-spec fn is_last_change(day: Int, shelves: [Shelf]) -> Bool {
+spec fn is_last_regular_change(day: Int, shelves: [Shelf]) -> Bool {
   0 <= day < shelves.size
-    and is_change(shelves, day)
-    and every later in day + 1..shelves.size { not is_change(shelves, later) }
+    and is_regular_change(shelves, day)
+    and every later in day + 1..shelves.size { not is_regular_change(shelves, later) }
 }
 
 spec fn is_anchored(endings: Endings, quotes: [Quote], shelves: [Shelf], day: Int) -> Bool {
@@ -564,7 +578,7 @@ spec fn is_anchored(endings: Endings, quotes: [Quote], shelves: [Shelf], day: In
     } else {
       shelf.rate == earlier.rate
     }
-  } else if is_ordinary(quotes, day) and is_change(shelves, day) {
+  } else if is_ordinary(quotes, day) and is_regular_change(shelves, day) {
     is_fresh
   } else {
     shelf.anchor == earlier.anchor and shelf.rate == earlier.rate
