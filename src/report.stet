@@ -44,7 +44,7 @@ fn seller_notes(before: Terms?, terms: Terms) -> List<Text> {
   notes
 }
 
-// `is_current` says that today's rate would give the same regular price as the one on the shelf.
+// `is_current` is what `is_at_current_rate` says of the day.
 table new_side_note(reason: Reason, is_current: Bool) -> Str? {
   :launched or :new_dollar_price | _     => none
   :new_dollar_price_at_last_rate | _     => "new kept its last rate"
@@ -60,35 +60,45 @@ table new_side_note(reason: Reason, is_current: Bool) -> Str? {
   :same_ending                   | _     => "new held (rounds to the same price)"
 }
 
-// Do the sides show different numbers for the same thing? The old "was" is its regular price.
-fn amounts_differ(day: Day) -> Bool {
-  day.old_tag.price != day.shelf.tag.price
-    or (day.shelf.tag.former == day.shelf.regular and day.old_tag.former != day.shelf.regular)
+// Would this day's rate give the same regular price as the one on the new side's shelf?
+fn is_at_current_rate(country: Country, day: Day) -> Bool {
+  day.shelf.regular == country.endings().nearest(day.quote.converted)
+}
+
+// If both sides answered the seller with prices that are right for the day's rate, only rounding
+// can make them show different numbers for the same thing.
+fn is_rounding_to_blame(country: Country, days: [Day], at: Size) -> Bool {
+  proved require at < days.size
+
+  // The old module always reprices when the discount changes, even to the same tag.
+  day = days[at]
+  old_repriced = days.get(at - 1)?.quote.terms.percent_off != day.quote.terms.percent_off
+    or (differences.seller_changed(days, at) and differences.old_changed(days, at))
+  if not old_repriced or not is_at_current_rate(country, day) { return false }
+  if day.old_tag.price != day.shelf.tag.price { return true }
+
+  // The old "was" is its regular price, so it can only be compared with a new one that is too.
+  day.shelf.tag.former == day.shelf.regular and day.old_tag.former != day.shelf.regular
+}
+
+fn old_side_note(days: [Day], at: Size) -> Str? {
+  proved require at < days.size
+
+  if not differences.old_changed(days, at) { return "old held" }
+  if differences.seller_changed(days, at) { none } else { "old followed the rate" }
 }
 
 fn explanation(country: Country, days: [Day], at: Size) -> Text {
   proved require at < days.size
 
   day = days[at]
-  reason = day.shelf.reason
-  old_changed = differences.old_changed(days, at)
-  seller_changed = differences.seller_changed(days, at)
-  before = days.get(at - 1)?.quote.terms
-  var notes = seller_notes(before, day.quote.terms)
-  if not old_changed {
-    notes.push("old held")
-  } else if not seller_changed {
-    notes.push("old followed the rate")
+  var notes = seller_notes(days.get(at - 1)?.quote.terms, day.quote.terms)
+  if old_side_note(days, at) is some(note) { notes.push(note) }
+  if is_rounding_to_blame(country, days, at) { notes.push("rounded differently") }
+  if new_side_note(day.shelf.reason, is_at_current_rate(country, day)) is some(note) {
+    notes.push(note)
   }
 
-  // If both sides answered the seller with prices that are right for today's rate, only rounding
-  // can part them. The old module always reprices when the discount changes, even to the same tag.
-  discount_changed = before?.percent_off != day.quote.terms.percent_off
-  old_repriced = discount_changed or (seller_changed and old_changed)
-  is_current = day.shelf.regular == country.endings().nearest(day.quote.converted)
-  if old_repriced and is_current and amounts_differ(day) { notes.push("rounded differently") }
-
-  if new_side_note(reason, is_current) is some(note) { notes.push(note) }
   if differences.low_to_explain(days, at) is some(low) {
     notes.push("new {repricing.low_days}-day low is {country.currency.format(low)}")
   }
