@@ -58,7 +58,9 @@ fn price_set_on(prices: Prices, country: Country, day: DayNumber) -> Cents? {
   prices.get((day, country)) else prices.get((day, none))
 }
 
-fn Promotion.covers(self, country: Country) -> Bool { @country is none or @country == country }
+fn Promotion.is_for_country(self, country: Country) -> Bool {
+  @country is none or @country == country
+}
 
 // Applies these lines to the deepest discount so far on each day from `first`. It visits only each
 // line's own days, since asking every line about every day is too slow for a large file.
@@ -75,7 +77,7 @@ fn deepen(edit deepest: [PercentOff?], first: DayNumber, country: Country, lines
   }
 
   for promotion in lines {
-    if not promotion.covers(country) { continue }
+    if not promotion.is_for_country(country) { continue }
     for at in max(promotion.first - first, 0)..min(promotion.last - first + 1, deepest.size) {
       if deepest[at] is not some(percent_off) or percent_off < promotion.percent_off {
         deepest[at] = promotion.percent_off

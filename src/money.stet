@@ -1,7 +1,9 @@
 // Amounts of money, and the currencies that they're written in.
+//
+// The ranges of Cents, Rate and PercentOff are the limits on the owner's files. README.md and the
+// refusals in sheets.stet state them too.
 
-// The bounds in this module are far above anything in the made-up year. They keep the arithmetic
-// on amounts from overflowing.
+// This is the largest price at the largest rate, in the currency with the most decimals.
 pub const max_amount = 1_000_000_000_000
 
 // A converted amount, as a count of its currency's smallest unit.

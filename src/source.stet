@@ -81,7 +81,8 @@ pub fn Source.inputs(self, item: Label, country: Country, last_day: Date) -> Lis
   }
 }
 
-// Returns the earliest day on which any of these pairs has no rate.
+// Returns the earliest day on which any of these pairs has no rate. It's asked before any pricing,
+// since the first pair to be priced needn't have the earliest gap.
 pub fn Source.first_gap(self, pairs: [(Label, Country)], last_day: Date) -> Gap? {
   claim if self is :own(own) {
     every pair in pairs {
@@ -100,6 +101,10 @@ pub fn Source.first_gap(self, pairs: [(Label, Country)], last_day: Date) -> Gap?
   }
 
   :own(catalog) = self else return none
+
+  // Building a pair's days is what finds its gap, so this check can't disagree with the run. The
+  // days are dropped because they're quick to build again, and keeping every pair's would take
+  // memory.
   var earliest: Gap? = none
   for (item, country) in pairs {
     _ = catalog.inputs(item.name, country, last_day.day_number()) catch gap {

@@ -39,7 +39,7 @@ fn dollar_price(item: Item, today: Date) -> Cents {
 }
 
 // `none` stands for every item, or every country.
-data Promotion {
+data MadeUpPromotion {
   first: Date,
   last: Date,
   percent_off: PercentOff,
@@ -47,19 +47,19 @@ data Promotion {
   country: Country? = none,
 }
 
-const promotions: List<Promotion> = [
-  Promotion { first: date(4, 29), last: date(5, 5), percent_off: 10, country: :jp },
-  Promotion { first: date(7, 5), last: date(7, 25), percent_off: 15, item: :bicycle },
-  Promotion { first: date(8, 16), last: date(9, 5), percent_off: 25, item: :notebook },
-  Promotion { first: date(11, 15), last: date(11, 30), percent_off: 20 },
+const promotions: List<MadeUpPromotion> = [
+  MadeUpPromotion { first: date(4, 29), last: date(5, 5), percent_off: 10, country: :jp },
+  MadeUpPromotion { first: date(7, 5), last: date(7, 25), percent_off: 15, item: :bicycle },
+  MadeUpPromotion { first: date(8, 16), last: date(9, 5), percent_off: 25, item: :notebook },
+  MadeUpPromotion { first: date(11, 15), last: date(11, 30), percent_off: 20 },
 ]
 
-fn Promotion.covers(self, item: Item, country: Country, today: Date) -> Bool {
+fn MadeUpPromotion.discounts(self, item: Item, country: Country, today: Date) -> Bool {
   @first <= today <= @last and (@item else item) == item and (@country else country) == country
 }
 
 fn terms(item: Item, country: Country, today: Date) -> Terms {
-  promotion = promotions.first_where(each_one => each_one.covers(item, country, today))
+  promotion = promotions.first_where(each_one => each_one.discounts(item, country, today))
   Terms { cents: dollar_price(item, today), percent_off: promotion?.percent_off }
 }
 

@@ -39,7 +39,7 @@ test "a promotion keeps to its item and its country" {
 
 test "no two promotions overlap" (item: Item, country: Country) {
   for today in date(1, 1).through(date(12, 31)) {
-    expect promotions.count(promotion => promotion.covers(item, country, today)) <= 1
+    expect promotions.count(promotion => promotion.discounts(item, country, today)) <= 1
   }
 }
 

@@ -26,7 +26,7 @@ make_shop() {
   }'
 }
 
-# The ticket gives a year of 500 items in six countries a minute.
+# A year of 500 items in six countries has to take less than a minute.
 make_shop wide 2027 2027 500
 timeout 60 "$PROGRAM" --data wide > report
 grep -q ' of 1,086,000 daily prices differ.$' report
