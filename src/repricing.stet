@@ -280,14 +280,8 @@ pub fn Policy.shelves(self, endings: Endings, currency: Str, quotes: [Quote]) ->
     if is_cut_in_promotion(quotes, day) { result[day].tag.price <= result[day - 1].tag.price }
   }
 
-  // **Honest.** A former price is above today's, and was the price on an earlier day.
-  claim every day, shelf in result {
-    if shelf.tag.former is some(former) {
-      former > shelf.tag.price and was_offered(former, result, day)
-    }
-  }
-
-  // It's the promotion's 30-day low, and it's shown whenever that's above today's price.
+  // **Honest.** A former price is the promotion's 30-day low, and is shown exactly when that's
+  // above today's price.
   claim every day in 0..result.size { has_true_low(quotes, result, day) }
   claim every shelf in result { shows_low(shelf) }
 
@@ -328,13 +322,6 @@ pub fn Policy.shelves(self, endings: Endings, currency: Str, quotes: [Quote]) ->
 
   // A reader who's told that the price held, or that it followed a drift, can believe it.
   claim every day in 1..quotes.size {
-    if quotes[day].terms == quotes[day - 1].terms {
-      (result[day].tag != result[day - 1].tag) == (result[day].reason is :drift_earned | :jumped)
-    }
-  }
-
-  // When a discount changes too, the same goes for the regular price.
-  claim every day in 1..quotes.size {
     if quotes[day].terms.cents == quotes[day - 1].terms.cents {
       is_regular_change(result, day) == (result[day].reason is :drift_earned | :jumped)
     }
@@ -351,6 +338,12 @@ pub fn Policy.shelves(self, endings: Endings, currency: Str, quotes: [Quote]) ->
     invariant every day in 0..today { is_converted_by_python(currency, quotes, shelves, day) }
     invariant every shelf in shelves { endings.allows(shelf.tag.price) }
     invariant every day in 1..today {
+      if quotes[day].terms.percent_off is not none and quotes[day].terms == quotes[day - 1].terms {
+        shelves[day].tag == shelves[day - 1].tag
+      }
+    }
+
+    invariant every day in 1..today {
       if is_ordinary(quotes, day) {
         shelves[day].tag.price == @earned_price(endings, quotes, shelves, day)
       }
@@ -358,10 +351,6 @@ pub fn Policy.shelves(self, endings: Endings, currency: Str, quotes: [Quote]) ->
 
     invariant if today > 0 {
       is_last_regular_change(shelves[today - 1].changed_on, shelves)
-    }
-
-    invariant if today > 0 and shelves[today - 1].low is some(low) {
-      was_offered(low, shelves, today)
     }
 
     invariant every day in 0..today { has_true_low(quotes, shelves, day) }

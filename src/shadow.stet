@@ -30,14 +30,8 @@ pub type History {
       @days[at].shelf.tag == @days[at - 1].shelf.tag
     }
   }
-  // **Honest.** A former price is above today's, and this item was offered at it in this country.
-  claim every at, day in @days {
-    if day.shelf.tag.former is some(former) {
-      former > day.shelf.tag.price
-        and any earlier in 0..at { @days[earlier].shelf.tag.price == former }
-    }
-  }
-  // A shopper could have paid it in the 30 days before the promotion, and couldn't have paid less.
+  // **Honest.** A former price is above today's. A shopper could have paid it for this item in this
+  // country in the 30 days before the promotion, and couldn't have paid less.
   claim every at in 0..@days.size { shows_fair_former(@days, at) }
   // **The seller's way.** A cut never raises that day's regular price, and a rise never lowers it,
   // in a promotion or out of one.
@@ -72,6 +66,8 @@ pub spec fn are_in_order(inputs: [Input]) -> Bool {
 
 spec fn shows_fair_former(days: [Day], at: Int) -> Bool {
   former = days[at].shelf.tag.former else return true
+  if former <= days[at].shelf.tag.price { return false }
+
   days[at].quote.terms.percent_off is not none and any eve in 0..at {
     first = max(eve - 29, 0)
     was_paid = any day in first..eve + 1 { days[day].shelf.tag.price == former }

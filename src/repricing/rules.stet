@@ -21,10 +21,6 @@ spec fn is_against_seller(quotes: [Quote], day: Int, from: Int, to: Int) -> Bool
   (sellers_move < 0 and to > from) or (sellers_move > 0 and to < from)
 }
 
-spec fn was_offered(price: Int, shelves: [Shelf], until: Int) -> Bool {
-  any day in 0..until { shelves[day].tag.price == price }
-}
-
 // Is `start` the first day of an unbroken run of discounted days that includes `today`?
 pub spec fn is_promotion_start(quotes: [Quote], start: Int, today: Int) -> Bool {
   (start == 0 or quotes[start - 1].terms.percent_off is none)
