@@ -246,120 +246,55 @@ fn Policy.next_shelf(
   Shelf { tag, reason, regular, anchor, rate, low, changed_on }
 }
 
-// Returns the shelf on each day, given the quote for each day.
+// Returns the shelf on each day, given the quote for each day. repricing/rules.stet says what each
+// claim means.
 pub fn Policy.shelves(self, endings: Endings, currency: Str, quotes: [Quote]) -> List<Shelf> {
   claim result.size == quotes.size
 
-  // **Tidy.** Every price has an allowed ending.
+  // Where a price comes from.
   claim every shelf in result { endings.allows(shelf.tag.price) }
-
-  // **Frozen.** In a promotion, the tag changes only if the seller changes something.
-  claim every day in 1..quotes.size {
-    if quotes[day].terms.percent_off is not none and quotes[day].terms == quotes[day - 1].terms {
-      result[day].tag == result[day - 1].tag
-    }
-  }
-
-  // A rate can't slip in on the day that a promotion starts or changes, either.
-  claim every day in 1..quotes.size {
-    if quotes[day].terms.cents == quotes[day - 1].terms.cents
-        and quotes[day].terms.percent_off is not none {
-      result[day].regular == result[day - 1].regular
-    }
-  }
-
   claim every day, shelf in result { is_priced_from_regular(endings, quotes[day].terms, shelf) }
+  claim every shelf in result { shelf.regular == endings.nearest(shelf.anchor) }
+  claim every day in 0..result.size { is_anchored(endings, quotes, result, day) }
+  claim every day in 0..result.size { is_converted_by_python(currency, quotes, result, day) }
 
-  // **The seller's way.** A cut never raises the regular price, and a rise never lowers it.
-  claim every day in 1..quotes.size {
-    not is_against_seller(quotes, day, result[day - 1].regular, result[day].regular)
-  }
-
-  // Whatever the rate does, a seller's cut in a promotion never makes shoppers pay more.
-  claim every day in 1..quotes.size {
-    if is_cut_in_promotion(quotes, day) { result[day].tag.price <= result[day - 1].tag.price }
-  }
-
-  // **Honest.** A former price is the promotion's 30-day low, and is shown exactly when that's
-  // above today's price.
+  // Promotions.
+  claim every day in 1..result.size { promotion_freezes_tag(quotes, result, day) }
+  claim every day in 1..result.size { promotion_freezes_regular(quotes, result, day) }
   claim every day in 0..result.size { has_true_low(quotes, result, day) }
   claim every shelf in result { shows_low(shelf) }
 
-  // **Still, but not stuck.** On an ordinary day, the price follows the rate if the drift has
-  // earned that or is a jump, and otherwise holds.
-  claim every day in 1..quotes.size {
-    if is_ordinary(quotes, day) {
-      result[day].tag.price == @earned_price(endings, quotes, result, day)
-    }
-  }
+  // A seller's changes.
+  claim every day in 1..result.size { goes_sellers_way(quotes, result, day) }
+  claim every day in 1..result.size { cut_never_raises_sale_price(quotes, result, day) }
 
-  // However long the waits are, no ordinary day's sale is at a price that's a jump out of date.
-  claim every day in 1..quotes.size {
-    if is_ordinary(quotes, day)
-        and result[day].tag.price != endings.nearest(quotes[day].converted) {
-      not @is_jump(result[day].anchor, quotes[day].converted)
-    }
-  }
+  // Drift.
+  claim every day in 1..result.size { @moves_exactly_when_due(endings, quotes, result, day) }
+  claim every day in 1..result.size { @is_never_a_jump_behind(endings, quotes, result, day) }
+  claim every day in 1..result.size { @rests_unless_it_jumps(quotes, result, day) }
 
-  // The rate alone never moves a regular price that hasn't rested, unless it has really jumped.
-  claim every day in 1..quotes.size {
-    if quotes[day].terms.cents == quotes[day - 1].terms.cents and is_regular_change(result, day) {
-      @has_rested(result, day) or @is_jump(result[day - 1].anchor, quotes[day].converted)
-    }
-  }
-
-  // Drift is measured from the amount that the price was set from. In a promotion, that never
-  // comes from the day's rate.
-  claim every day, shelf in result {
-    shelf.regular == endings.nearest(shelf.anchor) and is_anchored(endings, quotes, result, day)
-  }
-
-  // That amount is Python's conversion of the day's dollar price, at the rate that was last used.
-  claim every day in 0..result.size { is_converted_by_python(currency, quotes, result, day) }
-
-  // **Explained.** The reason that's given for each day is the true one.
+  // Reasons.
   claim every day, shelf in result { @is_true_reason(shelf.reason, endings, quotes, result, day) }
-
-  // A reader who's told that the price held, or that it followed a drift, can believe it.
-  claim every day in 1..quotes.size {
-    if quotes[day].terms.cents == quotes[day - 1].terms.cents {
-      is_regular_change(result, day) == (result[day].reason is :drift_earned | :jumped)
-    }
-  }
+  claim every day in 1..result.size { reason_tells_move_from_hold(quotes, result, day) }
 
   var shelves = List<Shelf>()
   for today, quote in quotes {
     invariant shelves.size == today
-
-    invariant every day, shelf in shelves {
-      shelf.regular == endings.nearest(shelf.anchor) and is_anchored(endings, quotes, shelves, day)
-    }
-
-    invariant every day in 0..today { is_converted_by_python(currency, quotes, shelves, day) }
-    invariant every shelf in shelves { endings.allows(shelf.tag.price) }
-    invariant every day in 1..today {
-      if quotes[day].terms.percent_off is not none and quotes[day].terms == quotes[day - 1].terms {
-        shelves[day].tag == shelves[day - 1].tag
-      }
-    }
-
-    invariant every day in 1..today {
-      if is_ordinary(quotes, day) {
-        shelves[day].tag.price == @earned_price(endings, quotes, shelves, day)
-      }
-    }
-
     invariant if today > 0 {
       is_last_regular_change(shelves[today - 1].changed_on, shelves)
     }
 
-    invariant every day in 0..today { has_true_low(quotes, shelves, day) }
-    invariant every shelf in shelves { shows_low(shelf) }
-
+    invariant every shelf in shelves { endings.allows(shelf.tag.price) and shows_low(shelf) }
     invariant every day, shelf in shelves {
       is_priced_from_regular(endings, quotes[day].terms, shelf)
     }
 
+    invariant every shelf in shelves { shelf.regular == endings.nearest(shelf.anchor) }
+    invariant every day in 0..today { is_anchored(endings, quotes, shelves, day) }
+    invariant every day in 0..today { is_converted_by_python(currency, quotes, shelves, day) }
+    invariant every day in 1..today { promotion_freezes_tag(quotes, shelves, day) }
+    invariant every day in 0..today { has_true_low(quotes, shelves, day) }
+    invariant every day in 1..today { @moves_exactly_when_due(endings, quotes, shelves, day) }
     invariant every day, shelf in shelves {
       @is_true_reason(shelf.reason, endings, quotes, shelves, day)
     }
@@ -381,27 +316,19 @@ pub fn Policy.shelves(self, endings: Endings, currency: Str, quotes: [Quote]) ->
     prove if today > 0 and is_cut_in_promotion(quotes, today) {
       shelf.tag.price <= shelves[today - 1].tag.price
     } by {
-      nearest_keeps_order(endings, shelf.anchor, shelves[today - 1].anchor)
-      if quote.terms.percent_off is some(percent_off) {
-        sale_keeps_order(endings, shelf.regular, shelves[today - 1].regular, percent_off)
-      }
+      prices_keep_order(endings, shelf.anchor, shelves[today - 1].anchor, quote.terms)
     }
 
     prove if today > 0 {
       not is_against_seller(quotes, today, shelves[today - 1].regular, shelf.regular)
     } by {
-      anchor = shelves[today - 1].anchor
-      nearest_keeps_order(endings, min(anchor, shelf.anchor), max(anchor, shelf.anchor))
+      prices_keep_order(endings, shelf.anchor, shelves[today - 1].anchor, quote.terms)
     }
 
     spec before = shelves
     shelves.push(shelf)
     prove is_anchored(endings, quotes, shelves, today)
-    prove every day in 0..today {
-      is_anchored(endings, quotes, shelves, day) == is_anchored(endings, quotes, before, day)
-    }
-
-    prove every day in 1..today + 1 { @has_rested(shelves, day) == @has_rested(before, day) }
+    proof past_is_settled(self, endings, quotes, before, shelves)
   }
 
   shelves

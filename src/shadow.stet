@@ -172,6 +172,15 @@ pub fn run(
     low_is_fair(quotes, shelves, days, at)
   }
 
+  prove days.map(day => day.shelf) == shelves
+  prove every at in 0..days.size {
+    every set_on in 0..at + 1 {
+      if repricing.is_last_use_of_rate(shelves, set_on, at) {
+        was_converted(inputs[at].terms.cents, inputs[set_on].rate, currency, shelves[at].anchor)
+      }
+    }
+  }
+
   History { item, country, days }
 }
 
