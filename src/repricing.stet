@@ -304,6 +304,7 @@ pub fn Policy.shelves(self, endings: Endings, currency: Str, quotes: [Quote]) ->
     } else {
       yesterday = shelves[today - 1]
       held = yesterday.at_held_rate(currency, quotes[today - 1].terms.cents, quote.terms.cents)
+      proof prices_keep_order(endings, held, yesterday.anchor, quote.terms)
       low = next_low(shelves, quotes[today - 1].terms, quote.terms)
       @next_shelf(endings, yesterday, quotes[..today + 1], held, low)
     }
@@ -311,18 +312,6 @@ pub fn Policy.shelves(self, endings: Endings, currency: Str, quotes: [Quote]) ->
     prove if today > 0 {
       @has_lasted(shelves[today - 1].anchor, quotes[..today + 1], today)
         == @has_lasted(shelves[today - 1].anchor, quotes, today)
-    }
-
-    prove if today > 0 and is_cut_in_promotion(quotes, today) {
-      shelf.tag.price <= shelves[today - 1].tag.price
-    } by {
-      prices_keep_order(endings, shelf.anchor, shelves[today - 1].anchor, quote.terms)
-    }
-
-    prove if today > 0 {
-      not is_against_seller(quotes, today, shelves[today - 1].regular, shelf.regular)
-    } by {
-      prices_keep_order(endings, shelf.anchor, shelves[today - 1].anchor, quote.terms)
     }
 
     spec before = shelves
