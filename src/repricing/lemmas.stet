@@ -35,19 +35,4 @@ proof fn prices_keep_order(endings: Endings, a: Amount, b: Amount, terms: Terms)
     sale_price(endings, endings.nearest(a), percent_off)
       <= sale_price(endings, endings.nearest(b), percent_off)
   }
-
-  nearest_keeps_order(endings, min(a, b), max(a, b))
-  if a <= b and terms.percent_off is some(percent_off) {
-    sale_keeps_order(endings, endings.nearest(a), endings.nearest(b), percent_off)
-  }
-}
-
-proof fn nearest_keeps_order(endings: Endings, low: Amount, high: Amount) {
-  require low <= high
-  claim endings.nearest(low) <= endings.nearest(high)
-}
-
-proof fn sale_keeps_order(endings: Endings, low: Price, high: Price, percent_off: PercentOff) {
-  require low <= high
-  claim sale_price(endings, low, percent_off) <= sale_price(endings, high, percent_off)
 }
