@@ -2,6 +2,54 @@
 import server/scenarios { write_file }
 import ./helpers { expect_output, with_tool, write_sheet }
 
+test "README.md's example is what's printed" with scenarios {
+  with_tool(() => {
+    write_sheet(:rates, [
+      "2027-03-01,BRL,5", "2027-03-08,BRL,5.2", "2027-03-18,BRL,5.2", "2027-03-21,BRL,5.4",
+      "2027-03-23,BRL,5.2",
+    ])
+    write_sheet(:prices, ["2027-03-01,lamp,br,100"])
+    write_sheet(:promotions, ["2027-03-20,2027-03-22,lamp,br,20"])
+    expect_output(
+      "--data shop",
+      """
+        lamp in Brazil (BRL): differs for 7 days, 2027-03-08 to 2027-03-14
+          date        converted   drift     old     new     why
+          2027-03-01     500.00          499.90  =  499.90  launched at $100.00
+          2027-03-08     520.00  +4.00%  519.90  ≠  499.90  old followed the rate; new held (drift hasn't lasted)
+          2027-03-15     520.00  +4.00%  519.90  =  519.90  old held; new followed a lasting drift
+
+        lamp in Brazil (BRL): differs for 3 days, 2027-03-20 to 2027-03-22
+          date        converted   drift                  old     new                  why
+          2027-03-01     500.00                       499.90  =  499.90               launched at $100.00
+          2027-03-08     520.00  +4.00%               519.90  ≠  499.90               old followed the rate; new held (drift hasn't lasted)
+          2027-03-15     520.00  +4.00%               519.90  =  519.90               old held; new followed a lasting drift
+          2027-03-20     520.00   0.00%  415.90 (was 519.90)  ≠  415.90 (was 499.90)  20% off begins; new 30-day low is 499.90
+          2027-03-21     540.00  +3.84%  431.90 (was 539.90)  ≠  415.90 (was 499.90)  old followed the rate; new held (promotion)
+          2027-03-23     520.00   0.00%               519.90  =  519.90               promotion ends
+
+        10 of 23 daily prices differ.
+                                                           old  new
+          price changes                                      4    3
+            from rates alone                                 2    1
+            from rates alone, during a promotion             1    0
+          daily prices with an ending that isn't allowed     0    0
+          daily prices whose "was" had never been offered    2    0
+        """,
+    )
+    expect_output(
+      "--data shop --publish",
+      """
+        date,item,country,currency,price,was
+        2027-03-01,lamp,br,BRL,499.90,
+        2027-03-15,lamp,br,BRL,519.90,
+        2027-03-20,lamp,br,BRL,415.90,499.90
+        2027-03-23,lamp,br,BRL,519.90,
+        """,
+    )
+  })
+}
+
 test "the owner's own files are reported" with scenarios {
   with_tool(() => {
     write_file(

@@ -29,7 +29,8 @@ fn Listing.cut_off(self, day: Str) -> Listing {
   Listing { ..self, last: day, rows: @rows.filter(row => row[..10] < day) }
 }
 
-test "README.md's example is what's printed" with scenarios {
+test "a table goes back to the prices that last agreed, and to the day that set the low"
+    with scenarios {
   expect_listing(
     "--item headphones --country br --on 2027-11-20",
     """

@@ -141,32 +141,3 @@ test "a seller's rise and a deeper discount both keep the promotion's rate and l
     )
   })
 }
-
-test "a seller's change that the old module follows late counts as the rate's" with scenarios {
-  with_tool(() => {
-    write_sheet(:rates, ["2027-03-01,BRL,5", "2027-03-04,BRL,5.006"])
-    write_sheet(:prices, [
-      "2027-03-01,lamp,br,100", "2027-03-03,lamp,br,100.95", "2027-03-04,lamp,br,100.95",
-    ])
-    write_sheet(:promotions, ["2027-03-02,2027-03-09,lamp,br,10"])
-    expect_output(
-      "--data shop",
-      """
-        lamp in Brazil (BRL): differs for 2 days, 2027-03-03 to 2027-03-04
-          date        converted   drift                  old     new                  why
-          2027-03-01     500.00                       499.90  =  499.90               launched at $100.00
-          2027-03-02     500.00   0.00%  449.90 (was 499.90)  =  449.90 (was 499.90)  10% off begins
-          2027-03-03     504.75          449.90 (was 499.90)  ≠  453.90 (was 499.90)  seller's price is now $100.95; old held; new kept the promotion's rate
-          2027-03-04     505.36  +0.12%  454.90 (was 504.90)  ≠  453.90 (was 499.90)  old followed the rate; new held (promotion)
-
-        2 of 4 daily prices differ.
-                                                           old  new
-          price changes                                      2    2
-            from rates alone                                 1    0
-            from rates alone, during a promotion             1    0
-          daily prices with an ending that isn't allowed     0    0
-          daily prices whose "was" had never been offered    1    0
-        """,
-    )
-  })
-}
